@@ -1,0 +1,2 @@
+# tenure
+A two-way map whose pairings hold for periods, for labels that pass from one owner to another.
