@@ -1,0 +1,72 @@
+// What one label or one owner was paired with over time. That other side is called its partner.
+
+import ./span { Span }
+
+pub data Stint<Partner> { partner: Partner, span: Span }
+
+pub type History<Partner: Key + Copy + Owned> { pub readonly stints: List<Stint<Partner>> }
+  claim every j in 0..@stints.size {
+    every i in 0..j { precedes(@stints[i], @stints[j]) }
+  }
+
+// Stints never overlap, and those with the same partner don't even touch.
+pub spec fn precedes<Partner: Equal>(earlier: Stint<Partner>, later: Stint<Partner>) -> Bool {
+  earlier.span.last < later.span.first
+    and (earlier.partner != later.partner or earlier.span.last + 1 < later.span.first)
+}
+
+pub spec fn History.has(self, partner: Partner, tick: Int) -> Bool {
+  any stint in @stints {
+    stint.partner == partner and stint.span.first <= tick <= stint.span.last
+  }
+}
+
+pub fn History.new() -> History<Partner> { History { stints: [] } }
+
+// Returns the stints that overlap a span, oldest first.
+pub fn History.during(self, span: Span) -> [Stint<Partner>] {
+  claim every stint in result { @stints.has(stint) and stint.span.overlaps(span) }
+  claim every stint in @stints {
+    if stint.span.overlaps(span) { result.has(stint) }
+  }
+
+  (from, to) = @locate(span)
+  @stints[from..to]
+}
+
+// Returns the range of positions whose stints overlap a span. If it's empty, it says where a stint
+// with that span belongs.
+fn History.locate(self, span: Span) -> (Int, Int) {
+  claim 0 <= result.0 <= result.1 <= @stints.size
+  claim every i, stint in @stints { (i < result.0) == (stint.span.last < span.first) }
+  claim every i, stint in @stints { (i < result.1) == (stint.span.first <= span.last) }
+
+  from = @stints.partition_point(stint => stint.span.last < span.first)
+  to = @stints.partition_point(stint => stint.span.first <= span.last)
+  (from, to)
+}
+
+// Fills a vacant span, and joins it to any stint of the same partner that it touches.
+pub fn History.add(edit self, partner: Partner, span: Span) {
+  proved require every stint in @stints { not stint.span.overlaps(span) }
+  claim every other: Partner, tick: Int {
+    @has(other, tick) == ((old self).has(other, tick) or other == partner and span.has(tick))
+  }
+
+  (at, _) = @locate(span)
+  joins_previous =
+    at > 0 and @stints[at - 1].partner == partner and @stints[at - 1].span.last + 1 == span.first
+  joins_next =
+    at < @stints.size and @stints[at].partner == partner and span.last + 1 == @stints[at].span.first
+
+  if joins_previous and joins_next {
+    next = @stints.remove(at)
+    @stints[at - 1].span.last = next.span.last
+  } else if joins_previous {
+    @stints[at - 1].span.last = span.last
+  } else if joins_next {
+    @stints[at].span.first = span.first
+  } else {
+    @stints.insert(at, Stint { partner, span })
+  }
+}
