@@ -1,0 +1,46 @@
+// The kinds of time that a map can be kept in.
+
+pub module
+
+import time { Date, DayNumber }
+
+// A kind of time that moves in whole steps, called ticks. Dates, Moments and Ints are provided.
+pub trait Timeline: Plain + Equal {
+  // What a rest period is given as.
+  type Length: Plain
+
+  // Consecutive times have to have consecutive ticks.
+  tick(self) -> Int uses nothing
+
+  // Undoes `tick`, or returns none if no time has that tick.
+  from_tick(tick: Int) -> Self? uses nothing
+
+  ticks_in(length: Self.Length) -> Int uses nothing
+}
+
+// A tick is a day, and a length is a number of days.
+pub Date is Timeline {
+  Length = Int
+
+  fn tick(self) -> Int { @day_number() }
+  fn from_tick(tick: Int) -> Date? { Date.from_day_number(try DayNumber.of(tick)) }
+  fn ticks_in(length: Int) -> Int { length }
+}
+
+// A tick is a microsecond.
+pub Moment is Timeline {
+  Length = Duration
+
+  fn tick(self) -> Int { @micros() }
+  fn from_tick(tick: Int) -> Moment? { Moment.checked_from_micros(tick) }
+  fn ticks_in(length: Duration) -> Int { length.micros() }
+}
+
+// For any other count, such as seasons or sequence numbers.
+pub Int is Timeline {
+  Length = Int
+
+  fn tick(self) -> Int { self }
+  fn from_tick(tick: Int) -> Int? { tick }
+  fn ticks_in(length: Int) -> Int { length }
+}
