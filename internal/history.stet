@@ -48,9 +48,13 @@ fn History.locate(self, span: Span) -> (Int, Int) {
 
 // Fills a vacant span, and joins it to any stint of the same partner that it touches.
 pub fn History.add(edit self, partner: Partner, span: Span) {
-  proved require every stint in @stints { not stint.span.overlaps(span) }
+  proved require every other: Partner, tick: Int { not (@has(other, tick) and span.has(tick)) }
   claim every other: Partner, tick: Int {
     @has(other, tick) == ((old self).has(other, tick) or other == partner and span.has(tick))
+  }
+
+  prove every stint in @stints {
+    if stint.span.overlaps(span) { @has(stint.partner, max(stint.span.first, span.first)) }
   }
 
   (at, _) = @locate(span)

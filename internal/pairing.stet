@@ -1,0 +1,39 @@
+// What the map tells its users: pairings, and the reasons that it refuses a change.
+
+import ../timeline { Timeline }
+import ./span { Span }
+
+// The owner has the label from `start` up to, but not including, `end`. With no end, it's for good.
+pub data Pairing<Label, Owner, Time> { label: Label, owner: Owner, start: Time, end: Time? = none }
+
+// Why a change was refused. A case that holds a pairing holds the stored one that's in the way.
+pub type Refusal<Label, Owner, Time> =
+  // The new pairing wouldn't start before its end.
+  | empty_period
+  // Somebody has the label during the period, even if it's the same owner.
+  | label_taken(Pairing<Label, Owner, Time>)
+  // The owner has another label during the period.
+  | owner_taken(Pairing<Label, Owner, Time>)
+
+// Returns none if the period is empty.
+pub fn span_until<Time: Timeline>(first: Int, end: Time?) -> Span? {
+  limit = end else return Span { first, last: Int.max_value() }
+  if first < limit.tick() { Span { first, last: limit.tick() - 1 } } else { none }
+}
+
+pub fn pairing_of<Label: Copy, Owner: Copy, Time: Timeline>(
+  label: Label,
+  owner: Owner,
+  span: Span,
+) -> Pairing<Label, Owner, Time> {
+  end: Time? = if span.last == Int.max_value() { none } else { time_at<Time>(span.last + 1) }
+  Pairing { label, owner, start: time_at(span.first), end }
+}
+
+fn time_at<Time: Timeline>(tick: Int) -> Time {
+  Time.from_tick(tick) else panic("each stored start and end came from a time")
+}
+
+pub spec fn last_tick<Time: Timeline>(end: Time?) -> Int {
+  if end is some(time) { time.tick() - 1 } else { Int.max_value() }
+}

@@ -1,0 +1,40 @@
+// One direction of the map: a history for each label, or a history for each owner.
+
+import ./history { History, Stint }
+import ./span { Span }
+
+pub type Side<Name: Key + Copy + Owned, Partner: Key + Copy + Owned> {
+  histories: Map<Name, History<Partner>>,
+}
+
+pub spec fn Side.has(self, name: Name, partner: Partner, tick: Int) -> Bool {
+  @histories.get(name) is some(history) and history.has(partner, tick)
+}
+
+pub fn Side.new() -> Side<Name, Partner> { Side { histories: Map() } }
+
+// Returns the stints that overlap a span, oldest first.
+pub fn Side.during(self, name: Name, span: Span) -> [Stint<Partner>] {
+  history = @histories.get(name) else return []
+  history.during(span)
+}
+
+pub fn Side.stint_at(self, name: Name, tick: Int) -> read Stint<Partner>? {
+  claim every partner: Partner { @has(name, partner, tick) == (result?.partner == partner) }
+
+  @during(name, Span { first: tick, last: tick }).first()
+}
+
+pub fn Side.add(edit self, name: Name, partner: Partner, span: Span) {
+  proved require every other: Partner, tick: Int {
+    not (@has(name, other, tick) and span.has(tick))
+  }
+
+  claim every other_name: Name, other: Partner, tick: Int {
+    @has(other_name, other, tick)
+      == ((old self).has(other_name, other, tick)
+        or other_name == name and other == partner and span.has(tick))
+  }
+
+  @histories.get_or_insert(name, History.new()).add(partner, span)
+}

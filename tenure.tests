@@ -1,0 +1,39 @@
+type Badges = TenureMap<Int, Text, Int>
+
+fn held(label: Int, owner: Str, start: Int, end: Int? = none) -> Pairing<Int, Text, Int> {
+  Pairing { label, owner, start, end }
+}
+
+test "a pairing includes its start and not its end, from both sides" {
+  var badges = Badges.new()
+  badges.pair(7, "Ann", 10, 20)
+  badges.pair(7, "Bob", 20)
+  expect badges.owner_at(7, 9) is none and badges.label_at("Ann", 9) is none
+  expect badges.owner_at(7, 10) == "Ann" and badges.label_at("Ann", 10) == 7
+  expect badges.owner_at(7, 19) == "Ann" and badges.label_at("Ann", 19) == 7
+  expect badges.owner_at(7, 20) == "Bob" and badges.label_at("Ann", 20) is none
+  expect badges.owner_at(8, 10) is none and badges.label_at("Cy", 10) is none
+}
+
+test "an overlap is refused, and names the pairing in its way" {
+  var badges = Badges.new()
+  badges.pair(7, "Ann", 10, 20)
+  expect badges.pair(7, "Bob", 19) fails :label_taken(obstacle)
+    and obstacle == held(7, "Ann", 10, 20)
+  expect badges.pair(7, "Ann", 15, 25) fails :label_taken(_)
+  expect badges.pair(8, "Ann", 0, 11) fails :owner_taken(obstacle)
+    and obstacle == held(7, "Ann", 10, 20)
+}
+
+test "an empty or backward period is refused" {
+  var badges = Badges.new()
+  expect badges.pair(7, "Ann", 10, each(10, 9)) fails :empty_period
+}
+
+test "a period that ends at the last tick isn't mistaken for an open one" {
+  var badges = Badges.new()
+  badges.pair(7, "Ann", Int.min_value(), Int.max_value())
+  expect badges.owner_at(7, Int.max_value()) is none
+  badges.pair(7, "Bob", Int.max_value())
+  expect badges.owner_at(7, Int.max_value()) == "Bob"
+}
