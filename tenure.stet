@@ -18,21 +18,32 @@ pub type Refusal<Label, Owner, Time> = pairing.Refusal<Label, Owner, Time>
 pub type TenureMap<Label: Key + Copy + Owned, Owner: Key + Copy + Owned, Time: Timeline> {
   labels: Side<Label, Owner>,
   owners: Side<Owner, Label>,
-}
+  rest_ticks: Int,
+} where rest_ticks >= 0
+  // Both directions agree.
   claim every label: Label, owner: Owner, tick: Int {
     @labels.has(label, owner, tick) == @owners.has(owner, label, tick)
   }
-  claim every label: Label, owner: Owner, other: Owner, tick: Int {
-    if @labels.has(label, owner, tick) and @labels.has(label, other, tick) { owner == other }
+  // A label never has two owners at once, or even within a rest period of each other.
+  claim every label: Label, owner: Owner, other: Owner, tick: Int, later: Int {
+    if @labels.has(label, owner, tick) and @labels.has(label, other, later) and tick <= later {
+      owner == other or later - tick > @rest_ticks
+    }
   }
+  // An owner never has two labels at once.
   claim every owner: Owner, label: Label, other: Label, tick: Int {
     if @owners.has(owner, label, tick) and @owners.has(owner, other, tick) { label == other }
   }
+  claim every method { @rest_ticks == old @rest_ticks }
 
-pub fn TenureMap.new() -> TenureMap<Label, Owner, Time> {
+// Returns an empty map. `rest` is how long a label has to be unused before it goes to a different
+// owner: a number of days for Dates, a Duration for Moments, and a number for Ints. It may be zero.
+pub fn TenureMap.new(rest: Time.Length) -> TenureMap<Label, Owner, Time> {
+  require Time.ticks_in(rest) >= 0
+  claim result.rest_ticks == Time.ticks_in(rest)
   claim every label: Label, owner: Owner, tick: Int { not result.pairs(label, owner, tick) }
 
-  TenureMap { labels: Side.new(), owners: Side.new() }
+  TenureMap { labels: Side.new(), owners: Side.new(), rest_ticks: Time.ticks_in(rest) }
 }
 
 // Returns who had a label at a time.
@@ -81,6 +92,17 @@ fn TenureMap.obstacle(
     return :owner_taken(pairing_of(stint.partner, owner, stint.span))
   }
 
+  nearby = @labels.during(label, span.widened(@rest_ticks))
+  if nearby.last_where(stint => stint.partner != owner and stint.span.last < span.first)
+      is some(stint) {
+    return :too_soon_after(pairing_of(label, stint.partner, stint.span))
+  }
+
+  if nearby.first_where(stint => stint.partner != owner and span.last < stint.span.first)
+      is some(stint) {
+    return :too_close_before(pairing_of(label, stint.partner, stint.span))
+  }
+
   none
 }
 
@@ -104,5 +126,11 @@ pub spec fn TenureMap.pairs(self, label: Label, owner: Owner, tick: Int) -> Bool
 
 spec fn TenureMap.has_room(self, label: Label, owner: Owner, span: Span) -> Bool {
   (every other: Owner, tick: Int { not (@pairs(label, other, tick) and span.has(tick)) })
-    and every other: Label, tick: Int { not (@pairs(other, owner, tick) and span.has(tick)) }
+    and (every other: Label, tick: Int { not (@pairs(other, owner, tick) and span.has(tick)) })
+    and every other: Owner, tick: Int {
+      if @pairs(label, other, tick)
+          and span.first - @rest_ticks <= tick <= span.last + @rest_ticks {
+        other == owner
+      }
+    }
 }

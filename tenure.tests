@@ -5,7 +5,7 @@ fn held(label: Int, owner: Str, start: Int, end: Int? = none) -> Pairing<Int, Te
 }
 
 test "a pairing includes its start and not its end, from both sides" {
-  var badges = Badges.new()
+  var badges = Badges.new(rest: 0)
   badges.pair(7, "Ann", 10, 20)
   badges.pair(7, "Bob", 20)
   expect badges.owner_at(7, 9) is none and badges.label_at("Ann", 9) is none
@@ -16,7 +16,7 @@ test "a pairing includes its start and not its end, from both sides" {
 }
 
 test "an overlap is refused, and names the pairing in its way" {
-  var badges = Badges.new()
+  var badges = Badges.new(rest: 0)
   badges.pair(7, "Ann", 10, 20)
   expect badges.pair(7, "Bob", 19) fails :label_taken(obstacle)
     and obstacle == held(7, "Ann", 10, 20)
@@ -26,14 +26,46 @@ test "an overlap is refused, and names the pairing in its way" {
 }
 
 test "an empty or backward period is refused" {
-  var badges = Badges.new()
+  var badges = Badges.new(rest: 0)
   expect badges.pair(7, "Ann", 10, each(10, 9)) fails :empty_period
 }
 
 test "a period that ends at the last tick isn't mistaken for an open one" {
-  var badges = Badges.new()
+  var badges = Badges.new(rest: 0)
   badges.pair(7, "Ann", Int.min_value(), Int.max_value())
   expect badges.owner_at(7, Int.max_value()) is none
   badges.pair(7, "Bob", Int.max_value())
   expect badges.owner_at(7, Int.max_value()) == "Bob"
+}
+
+test "a label rests for exactly its rest period, on both sides of a pairing" {
+  var badges = Badges.new(rest: 3)
+  badges.pair(7, "Ann", 10, 20)
+  ann = held(7, "Ann", 10, 20)
+  expect badges.pair(7, "Bob", each(20, 22)) fails :too_soon_after(obstacle) and obstacle == ann
+  expect badges.pair(7, "Cy", 0, each(8, 10)) fails :too_close_before(obstacle) and obstacle == ann
+  badges.pair(7, "Bob", 23)
+  badges.pair(7, "Cy", 0, 7)
+}
+
+test "a resting label can go back to the same owner, and then rests afresh" {
+  var badges = Badges.new(rest: 10)
+  badges.pair(7, "Ann", 0, 2)
+  badges.pair(7, "Ann", 3, 5)
+  expect badges.pair(7, "Bob", each(6, 14)) fails :too_soon_after(obstacle)
+    and obstacle == held(7, "Ann", 3, 5)
+}
+
+test "an owner needs no rest between labels" {
+  var badges = Badges.new(rest: 10)
+  badges.pair(7, "Ann", 0, 5)
+  badges.pair(8, "Ann", 5)
+  expect badges.label_at("Ann", 5) == 8
+}
+
+test "the longest rest is still exact" {
+  var badges = Badges.new(rest: Int.max_value())
+  badges.pair(7, "Ann", Int.min_value(), -5)
+  expect badges.pair(7, "Bob", Int.max_value() - 6) fails :too_soon_after(_)
+  badges.pair(7, "Bob", Int.max_value() - 5)
 }

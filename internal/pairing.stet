@@ -14,6 +14,10 @@ pub type Refusal<Label, Owner, Time> =
   | label_taken(Pairing<Label, Owner, Time>)
   // The owner has another label during the period.
   | owner_taken(Pairing<Label, Owner, Time>)
+  // The label would still be resting from this earlier owner.
+  | too_soon_after(Pairing<Label, Owner, Time>)
+  // The label wouldn't have time to rest before this later owner.
+  | too_close_before(Pairing<Label, Owner, Time>)
 
 // Returns none if the period is empty.
 pub fn span_until<Time: Timeline>(first: Int, end: Time?) -> Span? {

@@ -5,3 +5,11 @@ pub data Span { first: Int, last: Int } where first <= last
 pub fn Span.has(self, tick: Int) -> Bool { @first <= tick <= @last }
 
 pub fn Span.overlaps(self, other: Span) -> Bool { @first <= other.last and other.first <= @last }
+
+// Returns all the ticks that are within a margin of this span. There are none beyond Int's range,
+// so stopping there loses nothing.
+pub fn Span.widened(self, margin: Int) -> Span {
+  require margin >= 0
+
+  Span { first: @first.saturating_sub(margin), last: @last.saturating_add(margin) }
+}
