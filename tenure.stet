@@ -7,13 +7,14 @@ pub module
 
 must only panic explicitly
 
-import ./internal/pairing { last_tick, pairing_of, span_until }
+import ./internal/pairing { is_between, last_tick, pairing_of, span_through, span_until }
 import ./internal/side { Side }
 import ./internal/span { Span }
 import ./timeline { Timeline }
 
 pub type Pairing<Label, Owner, Time> = pairing.Pairing<Label, Owner, Time>
 pub type Refusal<Label, Owner, Time> = pairing.Refusal<Label, Owner, Time>
+pub type BackwardSpan = pairing.BackwardSpan
 
 pub type TenureMap<Label: Key + Copy + Owned, Owner: Key + Copy + Owned, Time: Timeline> {
   labels: Side<Label, Owner>,
@@ -58,6 +59,38 @@ pub fn TenureMap.label_at(self, owner: Owner, time: Time) -> Label? {
   claim every label: Label { (result == label) == @pairs(label, owner, time.tick()) }
 
   @owners.stint_at(owner, time.tick())?.partner
+}
+
+// Returns everyone that a label could have meant in a record whose time is only known to be from
+// `earliest` through `latest`. Both are included, and none means that there's no bound. Each owner
+// is listed once, in the order that they first had the label during that span.
+pub fn TenureMap.possible_owners(self, label: Label, earliest: Time?, latest: Time?) -> List<Owner>
+    fails BackwardSpan {
+  claim fails == (earliest is some(first) and latest is some(last) and last.tick() < first.tick())
+  claim if succeeds {
+    every owner: Owner {
+      result.has(owner) == any tick: Int {
+        is_between(tick, earliest, latest) and @pairs(label, owner, tick)
+      }
+    }
+  }
+
+  @labels.partners_during(label, span_through(earliest, latest))
+}
+
+// Returns every label that an owner could have had, in the same way as `possible_owners`.
+pub fn TenureMap.possible_labels(self, owner: Owner, earliest: Time?, latest: Time?) -> List<Label>
+    fails BackwardSpan {
+  claim fails == (earliest is some(first) and latest is some(last) and last.tick() < first.tick())
+  claim if succeeds {
+    every label: Label {
+      result.has(label) == any tick: Int {
+        is_between(tick, earliest, latest) and @pairs(label, owner, tick)
+      }
+    }
+  }
+
+  @owners.partners_during(owner, span_through(earliest, latest))
 }
 
 // Gives a label to an owner from `start` until `end`, or for good. Pairings can be entered in any

@@ -69,3 +69,30 @@ test "the longest rest is still exact" {
   expect badges.pair(7, "Bob", Int.max_value() - 6) fails :too_soon_after(_)
   badges.pair(7, "Bob", Int.max_value() - 5)
 }
+
+test "an uncertain span lists each owner once, and includes both of its ends" {
+  var badges = Badges.new(rest: 0)
+  badges.pair(7, "Ann", 0, 10)
+  badges.pair(7, "Bob", 15, 20)
+  badges.pair(7, "Ann", 20)
+  expect badges.possible_owners(7, 9, 15) == ["Ann", "Bob"]
+  expect badges.possible_owners(7, 10, 14) == []
+  expect badges.possible_owners(7, 20, 20) == ["Ann"]
+  expect badges.possible_owners(7, 10, none) == ["Bob", "Ann"]
+  expect badges.possible_owners(7, none, none) == ["Ann", "Bob"]
+  expect badges.possible_owners(8, none, none) == []
+}
+
+test "an uncertain span works from the owner's side too" {
+  var badges = Badges.new(rest: 0)
+  badges.pair(8, "Ann", 0, 10)
+  badges.pair(7, "Ann", 10)
+  expect badges.possible_labels("Ann", 9, 10) == [8, 7]
+  expect badges.possible_labels("Ann", none, 9) == [8]
+}
+
+test "a backward span isn't answered with an empty list" {
+  badges = Badges.new(rest: 0)
+  expect badges.possible_owners(7, 5, 4) fails BackwardSpan {}
+  expect badges.possible_labels("Ann", 5, 4) fails BackwardSpan {}
+}

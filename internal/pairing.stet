@@ -19,6 +19,20 @@ pub type Refusal<Label, Owner, Time> =
   // The label wouldn't have time to rest before this later owner.
   | too_close_before(Pairing<Label, Owner, Time>)
 
+// A search's latest time was before its earliest. An empty answer would pass for "nobody had it".
+pub data BackwardSpan {}
+
+BackwardSpan is Shown {
+  fn text(self) -> Text { "the span's latest time is before its earliest" }
+}
+
+pub fn span_through<Time: Timeline>(earliest: Time?, latest: Time?) -> Span fails BackwardSpan {
+  first = earliest?.tick() else Int.min_value()
+  last = latest?.tick() else Int.max_value()
+  if last < first { fail BackwardSpan {} }
+  Span { first, last }
+}
+
 // Returns none if the period is empty.
 pub fn span_until<Time: Timeline>(first: Int, end: Time?) -> Span? {
   limit = end else return Span { first, last: Int.max_value() }
@@ -40,4 +54,9 @@ fn time_at<Time: Timeline>(tick: Int) -> Time {
 
 pub spec fn last_tick<Time: Timeline>(end: Time?) -> Int {
   if end is some(time) { time.tick() - 1 } else { Int.max_value() }
+}
+
+pub spec fn is_between<Time: Timeline>(tick: Int, earliest: Time?, latest: Time?) -> Bool {
+  not (earliest is some(first) and tick < first.tick())
+    and not (latest is some(last) and last.tick() < tick)
 }

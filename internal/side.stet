@@ -25,6 +25,29 @@ pub fn Side.stint_at(self, name: Name, tick: Int) -> read Stint<Partner>? {
   @during(name, Span { first: tick, last: tick }).first()
 }
 
+// Returns each partner once, in the order that they first appear in the span.
+pub fn Side.partners_during(self, name: Name, span: Span) -> List<Partner> {
+  claim every partner in result {
+    any tick: Int { span.has(tick) and @has(name, partner, tick) }
+  }
+
+  claim every partner: Partner, tick: Int {
+    if span.has(tick) and @has(name, partner, tick) { result.has(partner) }
+  }
+
+  claim every j in 0..result.size {
+    every i in 0..j { result[i] != result[j] }
+  }
+
+  stints = @during(name, span)
+  prove every stint in stints {
+    spec tick = max(stint.span.first, span.first)
+    span.has(tick) and @has(name, stint.partner, tick)
+  }
+
+  Set.of(stints.map(stint => stint.partner)).keys()
+}
+
 pub fn Side.add(edit self, name: Name, partner: Partner, span: Span) {
   proved require every other: Partner, tick: Int {
     not (@has(name, other, tick) and span.has(tick))
