@@ -4,11 +4,9 @@ import time { Date }
 import ./timeline { Timeline }
 
 // The map stores ticks, so it relies on getting the same time back from one.
-pub proof fn ticks_lose_nothing(date: Date, moment: Moment, tick: Int) {
+pub proof fn ticks_lose_nothing(date: Date, moment: Moment) {
   claim Date.from_tick(date.tick()) == date
   claim Moment.from_tick(moment.tick()) == moment
-  claim if Date.from_tick(tick) is some(found) { found.tick() == tick }
-  claim if Moment.from_tick(tick) is some(found) { found.tick() == tick }
 }
 
 pub proof fn ticks_keep_order(date: Date, other_date: Date, moment: Moment, other_moment: Moment) {

@@ -7,7 +7,7 @@ pub module
 
 must only panic explicitly
 
-import ./internal/pairing { is_between, last_tick, pairing_of, span_through, span_until }
+import ./internal/pairing { is_between, last_tick, overlaps, pairing_of, span_through, span_until }
 import ./internal/side { Side }
 import ./internal/span { Span }
 import ./timeline { Timeline }
@@ -98,6 +98,10 @@ pub fn TenureMap.possible_labels(self, owner: Owner, earliest: Time?, latest: Ti
 pub fn TenureMap.pair(edit self, label: Label, owner: Owner, start: Time, end: Time? = none)
     fails Refusal<Label, Owner, Time> {
   claim if fails { identical(self, old self) }
+  claim if fails refusal {
+    (old self).is_cause(refusal, label, owner, start.tick(), last_tick(end))
+  }
+
   claim if succeeds {
     every any_label: Label, any_owner: Owner, tick: Int {
       @pairs(any_label, any_owner, tick)
@@ -166,4 +170,35 @@ spec fn TenureMap.has_room(self, label: Label, owner: Owner, span: Span) -> Bool
         other == owner
       }
     }
+}
+
+// Whether the map has a pairing for the whole of its period.
+pub spec fn TenureMap.holds(self, held: Pairing<Label, Owner, Time>) -> Bool {
+  held.start.tick() <= last_tick(held.end) and every tick: Int {
+    if held.start.tick() <= tick <= last_tick(held.end) { @pairs(held.label, held.owner, tick) }
+  }
+}
+
+// Whether a refusal is a true reason not to pair a label and an owner for the ticks first..=last.
+pub spec fn TenureMap.is_cause(
+  self,
+  refusal: Refusal<Label, Owner, Time>,
+  label: Label,
+  owner: Owner,
+  first: Int,
+  last: Int,
+) -> Bool {
+  match refusal {
+    :empty_period => last < first
+    :label_taken(held) => @holds(held) and held.label == label and overlaps(held, first, last)
+    :owner_taken(held) => @holds(held) and held.owner == owner and overlaps(held, first, last)
+    :too_soon_after(held) => @holds(held)
+      and held.label == label
+      and held.owner != owner
+      and first - @rest_ticks <= last_tick(held.end) < first
+    :too_close_before(held) => @holds(held)
+      and held.label == label
+      and held.owner != owner
+      and last < held.start.tick() <= last + @rest_ticks
+  }
 }

@@ -96,3 +96,17 @@ test "a backward span isn't answered with an empty list" {
   expect badges.possible_owners(7, 5, 4) fails BackwardSpan {}
   expect badges.possible_labels("Ann", 5, 4) fails BackwardSpan {}
 }
+
+test "a refusal's message names its obstacle" {
+  var badges = Badges.new(rest: 3)
+  badges.pair(7, "Ann", 10, 20)
+  badges.pair(8, "Bob", 10)
+  expect badges.pair(7, "Cy", 15) fails refusal
+    and "{refusal}" == "the label is taken: Ann has 7 from 10 until 20"
+  expect badges.pair(9, "Bob", 15) fails refusal
+    and "{refusal}" == "the owner has another label: Bob has 8 from 10 onward"
+  expect badges.pair(7, "Cy", 21) fails refusal
+    and "{refusal}" == "the label would still be resting: Ann has 7 from 10 until 20"
+  expect badges.pair(8, "Cy", 0, 9) fails refusal
+    and "{refusal}" == "the label couldn't rest before its next owner: Bob has 8 from 10 onward"
+}

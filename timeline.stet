@@ -14,6 +14,7 @@ pub trait Timeline: Plain + Equal {
 
   // Undoes `tick`, or returns none if no time has that tick.
   from_tick(tick: Int) -> Self? uses nothing
+    claim if result is some(found) { found.tick() == tick }
 
   ticks_in(length: Self.Length) -> Int uses nothing
 }

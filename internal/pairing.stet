@@ -6,6 +6,13 @@ import ./span { Span }
 // The owner has the label from `start` up to, but not including, `end`. With no end, it's for good.
 pub data Pairing<Label, Owner, Time> { label: Label, owner: Owner, start: Time, end: Time? = none }
 
+Pairing<Label: Shown, Owner: Shown, Time: Shown> is Shown {
+  fn text(self) -> Text {
+    until = if @end is some(end) { "until {end}" } else { "onward" }
+    "{@owner} has {@label} from {@start} {until}"
+  }
+}
+
 // Why a change was refused. A case that holds a pairing holds the stored one that's in the way.
 pub type Refusal<Label, Owner, Time> =
   // The new pairing wouldn't start before its end.
@@ -18,6 +25,18 @@ pub type Refusal<Label, Owner, Time> =
   | too_soon_after(Pairing<Label, Owner, Time>)
   // The label wouldn't have time to rest before this later owner.
   | too_close_before(Pairing<Label, Owner, Time>)
+
+Refusal<Label: Shown, Owner: Shown, Time: Shown> is Shown {
+  fn text(self) -> Text {
+    match self {
+      :empty_period => "the pairing wouldn't start before its end"
+      :label_taken(held) => "the label is taken: {held}"
+      :owner_taken(held) => "the owner has another label: {held}"
+      :too_soon_after(held) => "the label would still be resting: {held}"
+      :too_close_before(held) => "the label couldn't rest before its next owner: {held}"
+    }
+  }
+}
 
 // A search's latest time was before its earliest. An empty answer would pass for "nobody had it".
 pub data BackwardSpan {}
@@ -59,4 +78,12 @@ pub spec fn last_tick<Time: Timeline>(end: Time?) -> Int {
 pub spec fn is_between<Time: Timeline>(tick: Int, earliest: Time?, latest: Time?) -> Bool {
   not (earliest is some(first) and tick < first.tick())
     and not (latest is some(last) and last.tick() < tick)
+}
+
+pub spec fn overlaps<Label, Owner, Time: Timeline>(
+  held: Pairing<Label, Owner, Time>,
+  first: Int,
+  last: Int,
+) -> Bool {
+  held.start.tick() <= last and first <= last_tick(held.end)
 }
