@@ -7,7 +7,9 @@ pub module
 
 must only panic explicitly
 
-import ./internal/pairing { is_between, last_tick, overlaps, pairing_of, span_through, span_until }
+import ./internal/pairing {
+  is_between, is_joined_and_in_order, last_tick, overlaps, pairing_of, span_through, span_until,
+}
 import ./internal/side { Side }
 import ./internal/span { Span }
 import ./timeline { Timeline }
@@ -91,6 +93,40 @@ pub fn TenureMap.possible_labels(self, owner: Owner, earliest: Time?, latest: Ti
   }
 
   @owners.partners_during(owner, span_through(earliest, latest))
+}
+
+// Returns a label's pairings, oldest first.
+pub fn TenureMap.label_history(self, label: Label) -> List<Pairing<Label, Owner, Time>> {
+  claim every held in result { held.label == label and @holds(held) }
+  claim every owner: Owner, tick: Int {
+    if @pairs(label, owner, tick) {
+      any held in result { held.owner == owner and overlaps(held, tick, tick) }
+    }
+  }
+
+  claim is_joined_and_in_order(result)
+
+  @labels.stints(label).map(stint => pairing_of(label, stint.partner, stint.span))
+}
+
+// Returns an owner's pairings, oldest first.
+pub fn TenureMap.owner_history(self, owner: Owner) -> List<Pairing<Label, Owner, Time>> {
+  claim every held in result { held.owner == owner and @holds(held) }
+  claim every label: Label, tick: Int {
+    if @pairs(label, owner, tick) {
+      any held in result { held.label == label and overlaps(held, tick, tick) }
+    }
+  }
+
+  claim is_joined_and_in_order(result)
+
+  @owners.stints(owner).map(stint => pairing_of(stint.partner, owner, stint.span))
+}
+
+// Returns one label's history after another. Passing each pairing to `pair`, on a new map with the
+// same rest period, rebuilds this one.
+pub fn TenureMap.pairings(self) -> List<Pairing<Label, Owner, Time>> {
+  @labels.names().flat_map(label => @label_history(label))
 }
 
 // Gives a label to an owner from `start` until `end`, or for good. Pairings can be entered in any

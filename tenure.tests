@@ -110,3 +110,23 @@ test "a refusal's message names its obstacle" {
   expect badges.pair(8, "Cy", 0, 9) fails refusal
     and "{refusal}" == "the label couldn't rest before its next owner: Bob has 8 from 10 onward"
 }
+
+test "touching periods of the same pair become one, whatever the rest period" {
+  var badges = Badges.new(rest: each(0, 3, 100))
+  badges.pair(7, "Ann", 20)
+  badges.pair(7, "Ann", 0, 10)
+  expect badges.pairings() == [held(7, "Ann", 0, 10), held(7, "Ann", 20)]
+  badges.pair(7, "Ann", 10, 20)
+  expect badges.label_history(7) == [held(7, "Ann", 0)]
+  expect badges.owner_history("Ann") == [held(7, "Ann", 0)]
+}
+
+test "a history is oldest first, however it was entered" {
+  var badges = Badges.new(rest: 0)
+  badges.pair(7, "Bob", 10)
+  badges.pair(8, "Ann", 10)
+  badges.pair(7, "Ann", 0, 10)
+  expect badges.label_history(7) == [held(7, "Ann", 0, 10), held(7, "Bob", 10)]
+  expect badges.owner_history("Ann") == [held(7, "Ann", 0, 10), held(8, "Ann", 10)]
+  expect badges.label_history(9) == [] and badges.owner_history("Cy") == []
+}

@@ -87,3 +87,16 @@ pub spec fn overlaps<Label, Owner, Time: Timeline>(
 ) -> Bool {
   held.start.tick() <= last and first <= last_tick(held.end)
 }
+
+// Each pairing ends by the time that a later one starts, and two of the same pair never touch.
+pub spec fn is_joined_and_in_order<Label: Equal, Owner: Equal, Time: Timeline>(
+  history: [Pairing<Label, Owner, Time>],
+) -> Bool {
+  every j, later in history {
+    every i in 0..j {
+      spec earlier = history[i]
+      spec gap = later.start.tick() - (last_tick(earlier.end) + 1)
+      if earlier.label == later.label and earlier.owner == later.owner { gap > 0 } else { gap >= 0 }
+    }
+  }
+}

@@ -13,6 +13,14 @@ pub spec fn Side.has(self, name: Name, partner: Partner, tick: Int) -> Bool {
 
 pub fn Side.new() -> Side<Name, Partner> { Side { histories: Map() } }
 
+pub fn Side.names(self) -> List<Name> { @histories.keys() }
+
+// Returns all of a name's stints, oldest first.
+pub fn Side.stints(self, name: Name) -> [Stint<Partner>] {
+  history = @histories.get(name) else return []
+  history.stints
+}
+
 // Returns the stints that overlap a span, oldest first.
 pub fn Side.during(self, name: Name, span: Span) -> [Stint<Partner>] {
   history = @histories.get(name) else return []
