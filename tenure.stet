@@ -7,6 +7,7 @@ pub module
 
 must only panic explicitly
 
+import ./internal/history { Stint }
 import ./internal/pairing {
   is_between, is_joined_and_in_order, last_tick, overlaps, pairing_of, span_through, span_until,
 }
@@ -151,6 +152,39 @@ pub fn TenureMap.pair(edit self, label: Label, owner: Owner, start: Time, end: T
   @record(label, owner, span)
 }
 
+// Ends the pairing that a label has at a time, so that its owner no longer has it then. One that
+// starts at that very time is removed. The label's later pairings stay.
+pub fn TenureMap.release(edit self, label: Label, at: Time) fails Refusal<Label, Owner, Time> {
+  claim fails == ((old self).owner_at(label, at) is none)
+  claim if fails refusal { refusal == :not_held(label) and identical(self, old self) }
+  claim if succeeds {
+    every any_label: Label, any_owner: Owner, tick: Int {
+      spec is_given_up = any_label == label and (old self).keeps(label, any_owner, at.tick(), tick)
+      @pairs(any_label, any_owner, tick)
+        == ((old self).pairs(any_label, any_owner, tick) and not is_given_up)
+    }
+  }
+
+  tail = @tail_from(label, at.tick())
+  @erase(label, tail.partner, tail.span)
+}
+
+// Returns what a label's owner would give up by releasing it at a tick.
+fn TenureMap.tail_from(self, label: Label, first: Int) -> Stint<Owner>
+    fails Refusal<Label, Owner, Time> {
+  claim if succeeds {
+    every owner: Owner, tick: Int {
+      @keeps(label, owner, first, tick) == (owner == result.partner and result.span.has(tick))
+    }
+  }
+
+  prove every owner: Owner, tick: Int {
+    if @keeps(label, owner, first, tick) { @pairs(label, owner, first) }
+  }
+
+  @labels.tail_from(label, first) else fail :not_held(label)
+}
+
 fn TenureMap.obstacle(
   self,
   label: Label,
@@ -191,10 +225,29 @@ fn TenureMap.record(edit self, label: Label, owner: Owner, span: Span) {
   @owners.add(owner, label, span)
 }
 
+fn TenureMap.erase(edit self, label: Label, owner: Owner, span: Span) {
+  proved require @labels.has_tail(label, owner, span)
+  claim every any_label: Label, any_owner: Owner, tick: Int {
+    @pairs(any_label, any_owner, tick)
+      == ((old self).pairs(any_label, any_owner, tick)
+        and not (any_label == label and any_owner == owner and span.has(tick)))
+  }
+
+  @labels.remove_tail(label, owner, span)
+  @owners.remove_tail(owner, label, span)
+}
+
 // The claims are written in terms of these definitions, which are never compiled.
 
 pub spec fn TenureMap.pairs(self, label: Label, owner: Owner, tick: Int) -> Bool {
   @labels.has(label, owner, tick)
+}
+
+// Whether an owner has a label for all of the ticks first..=last, without a break.
+pub spec fn TenureMap.keeps(self, label: Label, owner: Owner, first: Int, last: Int) -> Bool {
+  first <= last and every tick: Int {
+    if first <= tick <= last { @pairs(label, owner, tick) }
+  }
 }
 
 spec fn TenureMap.has_room(self, label: Label, owner: Owner, span: Span) -> Bool {
@@ -210,9 +263,7 @@ spec fn TenureMap.has_room(self, label: Label, owner: Owner, span: Span) -> Bool
 
 // Whether the map has a pairing for the whole of its period.
 pub spec fn TenureMap.holds(self, held: Pairing<Label, Owner, Time>) -> Bool {
-  held.start.tick() <= last_tick(held.end) and every tick: Int {
-    if held.start.tick() <= tick <= last_tick(held.end) { @pairs(held.label, held.owner, tick) }
-  }
+  @keeps(held.label, held.owner, held.start.tick(), last_tick(held.end))
 }
 
 // Whether a refusal is a true reason not to pair a label and an owner for the ticks first..=last.
@@ -236,5 +287,6 @@ pub spec fn TenureMap.is_cause(
       and held.label == label
       and held.owner != owner
       and last < held.start.tick() <= last + @rest_ticks
+    :not_held(_) => false
   }
 }

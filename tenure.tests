@@ -130,3 +130,21 @@ test "a history is oldest first, however it was entered" {
   expect badges.owner_history("Ann") == [held(7, "Ann", 0, 10), held(8, "Ann", 10)]
   expect badges.label_history(9) == [] and badges.owner_history("Cy") == []
 }
+
+test "a release ends one pairing, and starts the label's rest" {
+  var badges = Badges.new(rest: 3)
+  badges.pair(7, "Ann", 0, 20)
+  badges.pair(7, "Ann", 30)
+  badges.release(7, at: 10)
+  expect badges.owner_history("Ann") == [held(7, "Ann", 0, 10), held(7, "Ann", 30)]
+  expect badges.release(7, at: 10) fails :not_held(7)
+  expect badges.pair(7, "Bob", 12, 20) fails :too_soon_after(_)
+  badges.pair(7, "Bob", 13, 20)
+}
+
+test "a pairing that's released at its start leaves no trace, and needs no rest" {
+  var badges = Badges.new(rest: 3)
+  badges.pair(7, "Ann", 10)
+  badges.release(7, at: 10)
+  expect badges == Badges.new(rest: 3)
+}

@@ -21,6 +21,13 @@ pub spec fn History.has(self, partner: Partner, tick: Int) -> Bool {
   }
 }
 
+// Whether a partner's stint covers a span, and ends with it.
+pub spec fn History.has_tail(self, partner: Partner, span: Span) -> Bool {
+  (every tick: Int {
+    if span.has(tick) { @has(partner, tick) }
+  }) and not @has(partner, span.last + 1)
+}
+
 pub fn History.new() -> History<Partner> { History { stints: [] } }
 
 // Returns the stints that overlap a span, oldest first.
@@ -72,5 +79,36 @@ pub fn History.add(edit self, partner: Partner, span: Span) {
     @stints[at].span.first = span.first
   } else {
     @stints.insert(at, Stint { partner, span })
+  }
+}
+
+// Returns what's left of the stint that covers a tick, from that tick on.
+pub fn History.tail_from(self, first: Int) -> Stint<Partner>? {
+  claim if result is some(tail) {
+    tail.span.first == first and @has_tail(tail.partner, tail.span)
+  } else {
+    every partner: Partner { not @has(partner, first) }
+  }
+
+  stint = try @during(Span { first, last: first }).first()
+  Stint { partner: stint.partner, span: Span { first, last: stint.span.last } }
+}
+
+// Removes the end of a stint, which may be all of it.
+pub fn History.remove_tail(edit self, partner: Partner, span: Span) {
+  proved require @has_tail(partner, span)
+  claim every other: Partner, tick: Int {
+    @has(other, tick) == ((old self).has(other, tick) and not (other == partner and span.has(tick)))
+  }
+
+  (at, _) = @locate(span)
+  prove @has(partner, span.first)
+  prove at < @stints.size and @stints[at].partner == partner and @stints[at].span.has(span.first)
+  prove not @has(partner, @stints[at].span.last + 1)
+  prove @stints[at].span.last == span.last
+  if @stints[at].span.first < span.first {
+    @stints[at].span.last = span.first - 1
+  } else {
+    _ = @stints.remove(at)
   }
 }

@@ -25,6 +25,8 @@ pub type Refusal<Label, Owner, Time> =
   | too_soon_after(Pairing<Label, Owner, Time>)
   // The label wouldn't have time to rest before this later owner.
   | too_close_before(Pairing<Label, Owner, Time>)
+  // Nobody has this label at the time that it was to be given up.
+  | not_held(Label)
 
 Refusal<Label: Shown, Owner: Shown, Time: Shown> is Shown {
   fn text(self) -> Text {
@@ -34,6 +36,7 @@ Refusal<Label: Shown, Owner: Shown, Time: Shown> is Shown {
       :owner_taken(held) => "the owner has another label: {held}"
       :too_soon_after(held) => "the label would still be resting: {held}"
       :too_close_before(held) => "the label couldn't rest before its next owner: {held}"
+      :not_held(label) => "nobody has {label} at that time"
     }
   }
 }

@@ -11,6 +11,12 @@ pub spec fn Side.has(self, name: Name, partner: Partner, tick: Int) -> Bool {
   @histories.get(name) is some(history) and history.has(partner, tick)
 }
 
+pub spec fn Side.has_tail(self, name: Name, partner: Partner, span: Span) -> Bool {
+  (every tick: Int {
+    if span.has(tick) { @has(name, partner, tick) }
+  }) and not @has(name, partner, span.last + 1)
+}
+
 pub fn Side.new() -> Side<Name, Partner> { Side { histories: Map() } }
 
 pub fn Side.names(self) -> List<Name> { @histories.keys() }
@@ -68,4 +74,21 @@ pub fn Side.add(edit self, name: Name, partner: Partner, span: Span) {
   }
 
   @histories.get_or_insert(name, History.new()).add(partner, span)
+}
+
+pub fn Side.tail_from(self, name: Name, first: Int) -> Stint<Partner>? {
+  (try @histories.get(name)).tail_from(first)
+}
+
+pub fn Side.remove_tail(edit self, name: Name, partner: Partner, span: Span) {
+  proved require @has_tail(name, partner, span)
+  claim every other_name: Name, other: Partner, tick: Int {
+    @has(other_name, other, tick)
+      == ((old self).has(other_name, other, tick)
+        and not (other_name == name and other == partner and span.has(tick)))
+  }
+
+  edit history = @histories.get(name) else panic("a name that has a stint has a history")
+  history.remove_tail(partner, span)
+  if history.stints.is_empty() { @histories.swap_remove(name) }
 }
