@@ -9,7 +9,8 @@ must only panic explicitly
 
 import ./internal/history { Stint }
 import ./internal/pairing {
-  is_between, is_joined_and_in_order, last_tick, overlaps, pairing_of, span_through, span_until,
+  blames, is_between, is_joined_and_in_order, last_tick, overlaps, pairing_of, span_through,
+  span_until,
 }
 import ./internal/side { Side }
 import ./internal/span { Span }
@@ -39,6 +40,13 @@ pub type TenureMap<Label: Key + Copy + Owned, Owner: Key + Copy + Owned, Time: T
     if @owners.has(owner, label, tick) and @owners.has(owner, other, tick) { label == other }
   }
   claim every method { @rest_ticks == old @rest_ticks }
+
+// The labels that a change is about to release, and when.
+data Release<Label> { labels: List<Label>, tick: Int }
+
+fn Release.ends<Label: Equal>(self, label: Label, span: Span) -> Bool {
+  span.has(@tick) and @labels.has(label)
+}
 
 // Returns an empty map. `rest` is how long a label has to be unused before it goes to a different
 // owner: a number of days for Dates, a Duration for Moments, and a number for Ints. It may be zero.
@@ -148,7 +156,7 @@ pub fn TenureMap.pair(edit self, label: Label, owner: Owner, start: Time, end: T
   }
 
   span = span_until(start.tick(), end) else fail :empty_period
-  if @obstacle(label, owner, span) is some(refusal) { fail refusal }
+  @check_room(label, owner, span, Release { labels: [], tick: span.first })
   @record(label, owner, span)
 }
 
@@ -169,6 +177,41 @@ pub fn TenureMap.release(edit self, label: Label, at: Time) fails Refusal<Label,
   @erase(label, tail.partner, tail.span)
 }
 
+// Releases a label at a time, and gives it to a new owner as soon as it has rested, until `end` or
+// for good. Returns the time that the new pairing starts, which is `at` if there's no rest period.
+pub fn TenureMap.hand_over(edit self, label: Label, to: Owner, at: Time, end: Time? = none) -> Time
+    fails Refusal<Label, Owner, Time> {
+  spec rested = at.tick() + old @rest_ticks
+
+  claim if fails { identical(self, old self) }
+  claim if fails refusal {
+    (old self).stops_handover(refusal, label, to, at, last_tick(end))
+  }
+
+  claim if succeeds {
+    result.tick() == rested and (old self).owner_at(label, at) is some(from) and from != to
+  }
+
+  claim if succeeds {
+    every any_label: Label, any_owner: Owner, tick: Int {
+      spec is_given_up = any_label == label and (old self).keeps(label, any_owner, at.tick(), tick)
+      spec is_received = any_label == label and any_owner == to and rested <= tick <= last_tick(end)
+      @pairs(any_label, any_owner, tick)
+        == ((old self).pairs(any_label, any_owner, tick) and not is_given_up or is_received)
+    }
+  }
+
+  tail = @tail_from(label, at.tick())
+  if tail.partner == to { fail :same_owner(to) }
+  start = @rested_from(at.tick())
+  span = span_until(start.tick(), end) else fail :empty_period
+  @check_room(label, to, span, Release { labels: [label], tick: at.tick() })
+
+  @erase(label, tail.partner, tail.span)
+  @record(label, to, span)
+  start
+}
+
 // Returns what a label's owner would give up by releasing it at a tick.
 fn TenureMap.tail_from(self, label: Label, first: Int) -> Stint<Owner>
     fails Refusal<Label, Owner, Time> {
@@ -185,36 +228,61 @@ fn TenureMap.tail_from(self, label: Label, first: Int) -> Stint<Owner>
   @labels.tail_from(label, first) else fail :not_held(label)
 }
 
-fn TenureMap.obstacle(
-  self,
-  label: Label,
-  owner: Owner,
-  span: Span,
-) -> Refusal<Label, Owner, Time>? {
-  if @labels.during(label, span).first() is some(stint) {
-    return :label_taken(pairing_of(label, stint.partner, stint.span))
+// Returns the first time that a label can be reused, if it's released at a tick.
+fn TenureMap.rested_from(self, tick: Int) -> Time fails Refusal<Label, Owner, Time> {
+  rested = tick.checked_add(@rest_ticks) else fail :out_of_time
+  Time.from_tick(rested) else fail :out_of_time
+}
+
+// Fails if a stored pairing is in the way of a new one. It overlooks those that the same change is
+// about to end, so that all of its checks can come before any edit.
+fn TenureMap.check_room(self, label: Label, owner: Owner, span: Span, release: Release<Label>)
+    fails Refusal<Label, Owner, Time> {
+  proved require release.labels.is_empty() or release.tick + @rest_ticks <= span.first
+  claim if fails refusal {
+    @is_cause(refusal, label, owner, span.first, span.last)
+      and not blames(refusal, release.labels, release.tick)
   }
 
-  if @owners.during(owner, span).first() is some(stint) {
-    return :owner_taken(pairing_of(stint.partner, owner, stint.span))
+  claim if succeeds {
+    every any_label: Label, any_owner: Owner, tick: Int {
+      if @blocks(any_label, any_owner, tick, label, owner, span) {
+        release.labels.has(any_label) and @keeps(any_label, any_owner, release.tick, tick)
+      }
+    }
+  }
+
+  same_label = @labels.during(label, span)
+  if same_label.first_where(stint => not release.ends(label, stint.span)) is some(stint) {
+    fail :label_taken(pairing_of(label, stint.partner, stint.span))
+  }
+
+  same_owner = @owners.during(owner, span)
+  if same_owner.first_where(stint => not release.ends(stint.partner, stint.span)) is some(stint) {
+    fail :owner_taken(pairing_of(stint.partner, owner, stint.span))
   }
 
   nearby = @labels.during(label, span.widened(@rest_ticks))
-  if nearby.last_where(stint => stint.partner != owner and stint.span.last < span.first)
-      is some(stint) {
-    return :too_soon_after(pairing_of(label, stint.partner, stint.span))
+  earlier = nearby.last_where(
+    stint => stint.span.last < span.first
+      and stint.partner != owner
+      and not release.ends(label, stint.span)
+  )
+  if earlier is some(stint) {
+    fail :too_soon_after(pairing_of(label, stint.partner, stint.span))
   }
 
-  if nearby.first_where(stint => stint.partner != owner and span.last < stint.span.first)
-      is some(stint) {
-    return :too_close_before(pairing_of(label, stint.partner, stint.span))
+  later = nearby.first_where(stint => span.last < stint.span.first and stint.partner != owner)
+  if later is some(stint) {
+    fail :too_close_before(pairing_of(label, stint.partner, stint.span))
   }
-
-  none
 }
 
 fn TenureMap.record(edit self, label: Label, owner: Owner, span: Span) {
-  proved require @has_room(label, owner, span)
+  proved require every any_label: Label, any_owner: Owner, tick: Int {
+    not @blocks(any_label, any_owner, tick, label, owner, span)
+  }
+
   claim every any_label: Label, any_owner: Owner, tick: Int {
     @pairs(any_label, any_owner, tick)
       == ((old self).pairs(any_label, any_owner, tick)
@@ -250,15 +318,20 @@ pub spec fn TenureMap.keeps(self, label: Label, owner: Owner, first: Int, last: 
   }
 }
 
-spec fn TenureMap.has_room(self, label: Label, owner: Owner, span: Span) -> Bool {
-  (every other: Owner, tick: Int { not (@pairs(label, other, tick) and span.has(tick)) })
-    and (every other: Label, tick: Int { not (@pairs(other, owner, tick) and span.has(tick)) })
-    and every other: Owner, tick: Int {
-      if @pairs(label, other, tick)
-          and span.first - @rest_ticks <= tick <= span.last + @rest_ticks {
-        other == owner
-      }
-    }
+// Whether the map has a pairing at a tick that rules out a new one.
+spec fn TenureMap.blocks(
+  self,
+  label: Label,
+  owner: Owner,
+  tick: Int,
+  new_label: Label,
+  new_owner: Owner,
+  span: Span,
+) -> Bool {
+  is_overlap = (label == new_label or owner == new_owner) and span.first <= tick <= span.last
+  is_near = span.first - @rest_ticks <= tick <= span.last + @rest_ticks
+  @pairs(label, owner, tick)
+    and (is_overlap or label == new_label and owner != new_owner and is_near)
 }
 
 // Whether the map has a pairing for the whole of its period.
@@ -287,6 +360,24 @@ pub spec fn TenureMap.is_cause(
       and held.label == label
       and held.owner != owner
       and last < held.start.tick() <= last + @rest_ticks
-    :not_held(_) => false
+    :not_held(_) | :same_owner(_) | :out_of_time => false
+  }
+}
+
+// Whether a refusal is a true reason not to hand a label to an owner, to have through tick `last`.
+pub spec fn TenureMap.stops_handover(
+  self,
+  refusal: Refusal<Label, Owner, Time>,
+  label: Label,
+  to: Owner,
+  at: Time,
+  last: Int,
+) -> Bool {
+  rested = at.tick() + @rest_ticks
+  match refusal {
+    :not_held(named) => named == label and @owner_at(label, at) is none
+    :same_owner(named) => named == to and @pairs(label, to, at.tick())
+    :out_of_time => rested > Int.max_value() or Time.from_tick(rested) is none
+    else => @is_cause(refusal, label, to, rested, last) and not blames(refusal, [label], at.tick())
   }
 }

@@ -148,3 +148,30 @@ test "a pairing that's released at its start leaves no trace, and needs no rest"
   badges.release(7, at: 10)
   expect badges == Badges.new(rest: 3)
 }
+
+test "a handover waits for the label to rest, and no longer" {
+  rest = each(0, 3)
+  var badges = Badges.new(rest)
+  badges.pair(7, "Ann", 0, each(none, 11, 50))
+  expect badges.hand_over(7, to: "Bob", at: 10) == 10 + rest
+  expect badges.pairings() == [held(7, "Ann", 0, 10), held(7, "Bob", 10 + rest)]
+}
+
+test "a refused handover leaves the label with its owner" {
+  var badges = Badges.new(rest: 3)
+  badges.pair(7, "Ann", 0, 20)
+  badges.pair(7, "Cy", 30)
+  badges.pair(8, "Di", 0)
+  before = copy badges
+  expect badges.hand_over(7, "Bob", 10) fails :label_taken(obstacle)
+    and obstacle == held(7, "Cy", 30)
+  expect badges.hand_over(7, "Bob", 10, end: 28) fails :too_close_before(_)
+  expect badges.hand_over(7, "Di", 10, end: 20) fails :owner_taken(obstacle)
+    and obstacle == held(8, "Di", 0)
+  expect badges.hand_over(7, "Bob", 10, end: 13) fails :empty_period
+  expect badges.hand_over(7, "Ann", 10) fails :same_owner("Ann")
+  expect badges.hand_over(7, "Bob", 20) fails :not_held(7)
+  expect badges.hand_over(8, "Bob", Int.max_value() - 2) fails :out_of_time
+  expect badges == before
+  expect badges.hand_over(7, "Bob", 10, end: 27) == 13
+}

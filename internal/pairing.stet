@@ -27,6 +27,19 @@ pub type Refusal<Label, Owner, Time> =
   | too_close_before(Pairing<Label, Owner, Time>)
   // Nobody has this label at the time that it was to be given up.
   | not_held(Label)
+  // A handover or a swap would give a label to this owner, who already has it.
+  | same_owner(Owner)
+  // The rest period would run past the last time that there is, such as the year 9999.
+  | out_of_time
+
+// Returns the stored pairing that's in the way, if that's why the change was refused.
+pub fn Refusal.obstacle(self) -> read Pairing<Label, Owner, Time>? {
+  match self {
+    :label_taken(held) | :owner_taken(held) | :too_soon_after(held) | :too_close_before(held) =>
+      held
+    :empty_period | :not_held(_) | :same_owner(_) | :out_of_time => none
+  }
+}
 
 Refusal<Label: Shown, Owner: Shown, Time: Shown> is Shown {
   fn text(self) -> Text {
@@ -37,6 +50,8 @@ Refusal<Label: Shown, Owner: Shown, Time: Shown> is Shown {
       :too_soon_after(held) => "the label would still be resting: {held}"
       :too_close_before(held) => "the label couldn't rest before its next owner: {held}"
       :not_held(label) => "nobody has {label} at that time"
+      :same_owner(owner) => "{owner} already has the label"
+      :out_of_time => "the rest period would run past the last time that there is"
     }
   }
 }
@@ -102,4 +117,13 @@ pub spec fn is_joined_and_in_order<Label: Equal, Owner: Equal, Time: Timeline>(
       if earlier.label == later.label and earlier.owner == later.owner { gap > 0 } else { gap >= 0 }
     }
   }
+}
+
+// Whether a refusal's obstacle is the pairing that one of these labels has at a tick.
+pub spec fn blames<Label: Equal, Owner, Time: Timeline>(
+  refusal: Refusal<Label, Owner, Time>,
+  labels: [Label],
+  tick: Int,
+) -> Bool {
+  refusal.obstacle() is some(held) and labels.has(held.label) and overlaps(held, tick, tick)
 }
