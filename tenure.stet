@@ -212,6 +212,57 @@ pub fn TenureMap.hand_over(edit self, label: Label, to: Owner, at: Time, end: Ti
   start
 }
 
+// Releases two labels at a time, and gives each to the other's owner as soon as they have rested.
+// Each owner keeps the end that they had. Returns the time that the new pairings start.
+pub fn TenureMap.swap(edit self, one: Label, other: Label, at: Time) -> Time
+    fails Refusal<Label, Owner, Time> {
+  spec rested = at.tick() + old @rest_ticks
+
+  claim if fails { identical(self, old self) }
+  claim if fails refusal {
+    (old self).stops_swap(refusal, one, other, at) or (old self).stops_swap(refusal, other, one, at)
+  }
+
+  claim if succeeds {
+    result.tick() == rested
+      and one != other
+      and (old self).owner_at(one, at) is not none
+      and (old self).owner_at(other, at) is not none
+  }
+
+  claim if succeeds {
+    every label: Label, owner: Owner, tick: Int {
+      spec had_one = (old self).keeps(one, owner, at.tick(), tick)
+      spec had_other = (old self).keeps(other, owner, at.tick(), tick)
+      spec is_given_up = label == one and had_one or label == other and had_other
+      spec is_received =
+        tick >= rested and (label == one and had_other or label == other and had_one)
+      @pairs(label, owner, tick)
+        == ((old self).pairs(label, owner, tick) and not is_given_up or is_received)
+    }
+  }
+
+  tail = @tail_from(one, at.tick())
+  other_tail = @tail_from(other, at.tick())
+  if one == other { fail :same_owner(tail.partner) }
+  start = @rested_from(at.tick())
+  span = tail.span.with_first(start.tick()) else fail :empty_period
+  other_span = other_tail.span.with_first(start.tick()) else fail :empty_period
+
+  // The new pairings share no label or owner, so neither can be in the other's way.
+  prove @pairs(one, tail.partner, at.tick()) and @pairs(other, other_tail.partner, at.tick())
+  prove tail.partner != other_tail.partner
+  release = Release { labels: [one, other], tick: at.tick() }
+  @check_room(other, tail.partner, span, release)
+  @check_room(one, other_tail.partner, other_span, release)
+
+  @erase(one, tail.partner, tail.span)
+  @erase(other, other_tail.partner, other_tail.span)
+  @record(other, tail.partner, span)
+  @record(one, other_tail.partner, other_span)
+  start
+}
+
 // Returns what a label's owner would give up by releasing it at a tick.
 fn TenureMap.tail_from(self, label: Label, first: Int) -> Stint<Owner>
     fails Refusal<Label, Owner, Time> {
@@ -380,4 +431,17 @@ pub spec fn TenureMap.stops_handover(
     :out_of_time => rested > Int.max_value() or Time.from_tick(rested) is none
     else => @is_cause(refusal, label, to, rested, last) and not blames(refusal, [label], at.tick())
   }
+}
+
+// Whether a refusal is a true reason that the owner of `given` can't trade it for `wanted`.
+pub spec fn TenureMap.stops_swap(
+  self,
+  refusal: Refusal<Label, Owner, Time>,
+  given: Label,
+  wanted: Label,
+  at: Time,
+) -> Bool {
+  tail = @labels.tail_from(given, at.tick()) else return refusal == :not_held(given)
+  @stops_handover(refusal, wanted, tail.partner, at, tail.span.last)
+    and not blames(refusal, [given], at.tick())
 }

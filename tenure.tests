@@ -175,3 +175,36 @@ test "a refused handover leaves the label with its owner" {
   expect badges == before
   expect badges.hand_over(7, "Bob", 10, end: 27) == 13
 }
+
+test "a swap rests both labels, and each owner keeps their own end" {
+  rest = each(0, 3)
+  var badges = Badges.new(rest)
+  badges.pair(7, "Ann", 0, 20)
+  badges.pair(8, "Bob", 5)
+  expect badges.swap(7, 8, at: 10) == 10 + rest
+  expect badges.owner_history("Ann") == [held(7, "Ann", 0, 10), held(8, "Ann", 10 + rest, 20)]
+  expect badges.owner_history("Bob") == [held(8, "Bob", 5, 10), held(7, "Bob", 10 + rest)]
+}
+
+test "with no rest, a second swap at the same time undoes the first" {
+  var badges = Badges.new(rest: 0)
+  badges.pair(7, "Ann", 0, 20)
+  badges.pair(8, "Bob", 5)
+  before = copy badges
+  for _ in 0..2 { _ = badges.swap(7, 8, at: 10) }
+  expect badges == before
+}
+
+test "if either half of a swap is refused, neither is made" {
+  var badges = Badges.new(rest: 3)
+  badges.pair(7, "Ann", 0, 20)
+  badges.pair(7, "Cy", 30)
+  badges.pair(8, "Bob", 0)
+  before = copy badges
+  (one, other) = each((7, 8), (8, 7))
+  expect badges.swap(one, other, 10) fails refusal and refusal.obstacle() == held(7, "Cy", 30)
+  expect badges.swap(one, other, 17) fails :empty_period
+  expect badges.swap(one, other, 20) fails :not_held(7)
+  expect badges.swap(7, 7, 10) fails :same_owner("Ann")
+  expect badges == before
+}

@@ -13,3 +13,8 @@ pub fn Span.widened(self, margin: Int) -> Span {
 
   Span { first: @first.saturating_sub(margin), last: @last.saturating_add(margin) }
 }
+
+// Moves the span's start, or returns none if that would leave nothing.
+pub fn Span.with_first(self, first: Int) -> Span? {
+  if first <= @last { Span { first, last: @last } } else { none }
+}
