@@ -1,0 +1,178 @@
+// Compares the map with a diary that has a line for each day of each pairing. The diary makes a
+// change blindly, and then keeps it only if the result obeys the rules in SPEC.md.
+
+import tenure { Pairing, TenureMap }
+
+type Tag = red | green | blue
+type Bird = kite | owl | tern
+type Day = Int where 0 <= it <= 11
+type Rest = Int where 0 <= it <= 3
+type Tags = TenureMap<Tag, Bird, Int>
+
+type Step =
+  | pair(Tag, Bird, Day, Day?)
+  | release(Tag, Day)
+  | hand_over(Tag, Bird, Day, Day?)
+  | swap(Tag, Tag, Day)
+
+// The diary stops here. No step can change anything this late, even after the longest rest.
+const horizon = 16
+
+data Line { tag: Tag, bird: Bird, day: Int }
+data Diary { rest: Int, lines: List<Line> = [] }
+
+fn Diary.bird_on(self, tag: Tag, day: Int) -> Bird? {
+  @lines.first_where(line => line.tag == tag and line.day == day)?.bird
+}
+
+fn Diary.tag_on(self, bird: Bird, day: Int) -> Tag? {
+  @lines.first_where(line => line.bird == bird and line.day == day)?.tag
+}
+
+fn Diary.clash(self, a: Line, b: Line) -> Bool {
+  a.day == b.day and (a.tag == b.tag or a.bird == b.bird)
+    or a.tag == b.tag and a.bird != b.bird and (a.day - b.day).abs() <= @rest
+}
+
+fn Diary.obeys_rules(self) -> Bool {
+  every j in 0..@lines.size {
+    every i in 0..j { not @clash(@lines[i], @lines[j]) }
+  }
+}
+
+// Returns false if there were no days to write.
+fn Diary.write(edit self, tag: Tag, bird: Bird, start: Int, end: Int?) -> Bool {
+  for day in start..(end else horizon) { @lines.push(Line { tag, bird, day }) }
+  start < (end else horizon)
+}
+
+// Strikes out the rest of a pairing, and returns its bird and the end that it had.
+fn Diary.strike(edit self, tag: Tag, from: Int) -> (Bird, Int)? {
+  bird = try @bird_on(tag, from)
+  var day = from
+  while @lines.find(Line { tag, bird, day }) is some(at) {
+    _ = @lines.remove(at)
+    day += 1
+  }
+
+  (bird, day)
+}
+
+// Returns none if the step should be refused.
+fn Diary.after(self, step: Step) -> Diary? {
+  var next = copy self
+  is_done = match step {
+    :pair(tag, bird, start, end) => next.write(tag, bird, start, end)
+    :release(tag, day) => next.strike(tag, day) is not none
+    :hand_over(tag, to, day, end) => {
+      (from, _) = try next.strike(tag, day)
+      from != to and next.write(tag, to, day + @rest, end)
+    }
+    :swap(one, other, day) => {
+      (bird, end) = try next.strike(one, day)
+      (other_bird, other_end) = try next.strike(other, day)
+      next.write(other, bird, day + @rest, end)
+        and next.write(one, other_bird, day + @rest, other_end)
+    }
+  }
+
+  if is_done and next.obeys_rules() { next } else { none }
+}
+
+// Returns each unbroken run of days as one pairing, oldest first.
+fn Diary.runs(self) -> List<Pairing<Tag, Bird, Int>> {
+  starts = @lines.filter(line => not @lines.has(Line { ..line, day: line.day - 1 }))
+  starts.sorted_by(line => line.day).map(line => {
+    var day = line.day
+    while @lines.has(Line { ..line, day }) { day += 1 }
+    end: Int? = if day < horizon { day } else { none }
+    Pairing { label: line.tag, owner: line.bird, start: line.day, end }
+  })
+}
+
+fn apply(edit tags: Tags, step: Step) {
+  match step {
+    :pair(tag, bird, start, end) => tags.pair(tag, bird, start, end)
+    :release(tag, day) => tags.release(tag, day)
+    :hand_over(tag, to, day, end) => _ = tags.hand_over(tag, to, day, end)
+    :swap(one, other, day) => _ = tags.swap(one, other, day)
+  }
+}
+
+fn expect_same_step(edit tags: Tags, edit diary: Diary, step: Step) {
+  if diary.after(step) is some(next) {
+    apply(edit tags, step)
+    diary = next
+  } else {
+    expect apply(edit tags, step) fails refusal
+      and if refusal.obstacle() is some(obstacle) { diary.runs().has(obstacle) } else { true }
+  }
+
+  runs = diary.runs()
+  for tag in Tag.all {
+    expect tags.label_history(tag) == runs.filter(run => run.label == tag)
+  }
+
+  for bird in Bird.all {
+    expect tags.owner_history(bird) == runs.filter(run => run.owner == bird)
+  }
+}
+
+fn play(rest: Rest, steps: [Step]) -> (Tags, Diary) {
+  var tags = Tags.new(rest), diary = Diary { rest }
+  for step in steps { expect_same_step(edit tags, edit diary, step) }
+  (tags, diary)
+}
+
+test "after any steps, every lookup agrees with the diary" (
+  rest: Rest,
+  steps: List<Step>,
+  tag: Tag,
+  bird: Bird,
+) {
+  (tags, diary) = play(rest, steps)
+  for first in -1..horizon {
+    expect tags.owner_at(tag, first) == diary.bird_on(tag, first)
+    expect tags.label_at(bird, first) == diary.tag_on(bird, first)
+
+    var birds_seen = List<Bird>(), tags_seen = List<Tag>()
+    for last in first..horizon {
+      if diary.bird_on(tag, last) is some(seen) { birds_seen.push_unique(seen) }
+      if diary.tag_on(bird, last) is some(seen) { tags_seen.push_unique(seen) }
+      expect tags.possible_owners(tag, first, last) == birds_seen
+      expect tags.possible_labels(bird, first, last) == tags_seen
+    }
+  }
+}
+
+test "a map's pairings rebuild it, even in reverse" (rest: Rest, steps: List<Step>) {
+  (tags, _) = play(rest, steps)
+  var rebuilt = Tags.new(rest)
+  for held in reverse tags.pairings() { rebuilt.pair(held.label, held.owner, held.start, held.end) }
+  for tag in Tag.all { expect rebuilt.label_history(tag) == tags.label_history(tag) }
+}
+
+// Most random handovers and swaps are refused, so this tries all of them on a busy map.
+test "every possible handover and swap agrees with the diary" {
+  (tags, diary) = play(each(0, 1, 2), [
+    :pair(:red, :kite, 0, 6),
+    :pair(:red, :tern, 9, 11),
+    :pair(:green, :owl, 1, 7),
+    :pair(:green, :owl, 8, none),
+    :pair(:blue, :tern, 0, 3),
+    :pair(:blue, :kite, 6, none),
+  ])
+
+  tag = each(Tag.all)
+  day: Day = each(0..=11)
+  var steps: List<Step> = Tag.all.map(other => :swap(tag, other, day))
+  for bird in Bird.all {
+    steps.push(:hand_over(tag, bird, day, none))
+    for end in day..=11 { steps.push(:hand_over(tag, bird, day, end)) }
+  }
+
+  for step in steps {
+    var changed_tags = copy tags, changed_diary = copy diary
+    expect_same_step(edit changed_tags, edit changed_diary, step)
+  }
+}
