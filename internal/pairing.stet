@@ -1,10 +1,13 @@
 // What the map tells its users: pairings, and the reasons that it refuses a change.
 
+import json { Json }
 import ../timeline { Timeline }
 import ./span { Span }
 
 // The owner has the label from `start` up to, but not including, `end`. With no end, it's for good.
 pub data Pairing<Label, Owner, Time> { label: Label, owner: Owner, start: Time, end: Time? = none }
+
+pub Pairing<Label: Json, Owner: Json, Time: Json> is Json
 
 Pairing<Label: Shown, Owner: Shown, Time: Shown> is Shown {
   fn text(self) -> Text {

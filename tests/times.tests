@@ -1,0 +1,54 @@
+// Uses the map with each kind of time, as an importer would.
+
+import json { Json }
+import tenure { Pairing, TenureMap }
+import time { Date }
+import tenure/timeline { Timeline }
+
+test "a rest between Moments is exact to the microsecond" {
+  var tags = TenureMap<Text, Text, Moment>.new(rest: 90m)
+  noon = Moment.epoch() + 12h
+  tags.pair("A3", "otter", Moment.epoch(), noon)
+  expect tags.pair("A3", "heron", noon + 90m - 1us) fails :too_soon_after(_)
+  tags.pair("A3", "heron", noon + 90m)
+  expect tags.possible_owners("A3", noon - 1us, noon + 90m) == ["otter", "heron"]
+}
+
+test "a handover can reach the calendar's last day, and not pass it" {
+  var badges = TenureMap<Int, Text, Date>.new(rest: 1)
+  last = Date { year: 9999, month: 12, day: 31 }
+  badges.pair(7, "Ann", Date { year: 0, month: 1, day: 1 })
+  expect badges.hand_over(7, "Bob", at: last) fails :out_of_time
+  expect badges.hand_over(7, "Bob", at: Date { ..last, day: 30 }) == last
+  expect badges.owner_history("Bob") == [Pairing { label: 7, owner: "Bob", start: last }]
+}
+
+data Register is Json { pairings: List<Pairing<Int, Text, Date>> }
+
+test "a map can be saved as JSON and read back" {
+  var badges = TenureMap<Int, Text, Date>.new(rest: 7), loaded = copy badges
+  badges.pair(7, "Ann", Date { year: 2026, month: 1, day: 5 })
+  _ = badges.hand_over(7, "Bob", Date { year: 2026, month: 3, day: 1 })
+  saved = json.encode(Register { pairings: badges.pairings() })
+  for held in json.decode<Register>(saved).pairings {
+    loaded.pair(held.label, held.owner, held.start, held.end)
+  }
+
+  expect loaded.pairings() == badges.pairings()
+}
+
+data Season { year: u16 }
+
+Season is Timeline {
+  Length = Int
+
+  fn tick(self) -> Int { @year }
+  fn from_tick(tick: Int) -> Season? { Season { year: try u16.of(tick) } }
+  fn ticks_in(length: Int) -> Int { length }
+}
+
+test "a program can bring its own kind of time" {
+  var shirts = TenureMap<u8, Text, Season>.new(rest: 1)
+  shirts.pair(10, "Ann", Season { year: 2020 })
+  expect shirts.hand_over(10, "Bob", Season { year: 2025 }) == Season { year: 2026 }
+}
