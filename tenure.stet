@@ -7,13 +7,13 @@ pub module
 
 must only panic explicitly
 
-import ./internal/history { Stint }
-import ./internal/pairing {
+import ./history { Stint }
+import ./pairing {
   blames, is_between, is_joined_and_in_order, last_tick, overlaps, pairing_of, span_through,
   span_until,
 }
-import ./internal/side { Side }
-import ./internal/span { Span }
+import ./side { Side }
+import ./span { Span }
 import ./timeline { Timeline }
 
 pub type Pairing<Label, Owner, Time> = pairing.Pairing<Label, Owner, Time>

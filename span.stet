@@ -1,20 +1,22 @@
 // A run of ticks that includes both of its ends. One that goes on forever has the last tick that
 // there is, so it needs no case of its own.
-pub data Span { first: Int, last: Int } where first <= last
+internal data Span { first: Int, last: Int } where first <= last
 
-pub fn Span.has(self, tick: Int) -> Bool { @first <= tick <= @last }
+internal fn Span.has(self, tick: Int) -> Bool { @first <= tick <= @last }
 
-pub fn Span.overlaps(self, other: Span) -> Bool { @first <= other.last and other.first <= @last }
+internal fn Span.overlaps(self, other: Span) -> Bool {
+  @first <= other.last and other.first <= @last
+}
 
 // Returns all the ticks that are within a margin of this span. There are none beyond Int's range,
 // so stopping there loses nothing.
-pub fn Span.widened(self, margin: Int) -> Span {
+internal fn Span.widened(self, margin: Int) -> Span {
   require margin >= 0
 
   Span { first: @first.saturating_sub(margin), last: @last.saturating_add(margin) }
 }
 
 // Moves the span's start, or returns none if that would leave nothing.
-pub fn Span.with_first(self, first: Int) -> Span? {
+internal fn Span.with_first(self, first: Int) -> Span? {
   if first <= @last { Span { first, last: @last } } else { none }
 }

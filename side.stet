@@ -3,44 +3,44 @@
 import ./history { History, Stint }
 import ./span { Span }
 
-pub type Side<Name: Key + Copy + Owned, Partner: Key + Copy + Owned> {
+internal type Side<Name: Key + Copy + Owned, Partner: Key + Copy + Owned> {
   histories: Map<Name, History<Partner>>,
 }
 
-pub spec fn Side.has(self, name: Name, partner: Partner, tick: Int) -> Bool {
+internal spec fn Side.has(self, name: Name, partner: Partner, tick: Int) -> Bool {
   @histories.get(name) is some(history) and history.has(partner, tick)
 }
 
-pub spec fn Side.has_tail(self, name: Name, partner: Partner, span: Span) -> Bool {
+internal spec fn Side.has_tail(self, name: Name, partner: Partner, span: Span) -> Bool {
   (every tick: Int {
     if span.has(tick) { @has(name, partner, tick) }
   }) and not @has(name, partner, span.last + 1)
 }
 
-pub fn Side.new() -> Side<Name, Partner> { Side { histories: Map() } }
+internal fn Side.new() -> Side<Name, Partner> { Side { histories: Map() } }
 
-pub fn Side.names(self) -> List<Name> { @histories.keys() }
+internal fn Side.names(self) -> List<Name> { @histories.keys() }
 
 // Returns all of a name's stints, oldest first.
-pub fn Side.stints(self, name: Name) -> [Stint<Partner>] {
+internal fn Side.stints(self, name: Name) -> [Stint<Partner>] {
   history = @histories.get(name) else return []
   history.stints
 }
 
 // Returns the stints that overlap a span, oldest first.
-pub fn Side.during(self, name: Name, span: Span) -> [Stint<Partner>] {
+internal fn Side.during(self, name: Name, span: Span) -> [Stint<Partner>] {
   history = @histories.get(name) else return []
   history.during(span)
 }
 
-pub fn Side.stint_at(self, name: Name, tick: Int) -> read Stint<Partner>? {
+internal fn Side.stint_at(self, name: Name, tick: Int) -> read Stint<Partner>? {
   claim every partner: Partner { @has(name, partner, tick) == (result?.partner == partner) }
 
   @during(name, Span { first: tick, last: tick }).first()
 }
 
 // Returns each partner once, in the order that they first appear in the span.
-pub fn Side.partners_during(self, name: Name, span: Span) -> List<Partner> {
+internal fn Side.partners_during(self, name: Name, span: Span) -> List<Partner> {
   claim every partner in result {
     any tick: Int { span.has(tick) and @has(name, partner, tick) }
   }
@@ -62,7 +62,7 @@ pub fn Side.partners_during(self, name: Name, span: Span) -> List<Partner> {
   Set.of(stints.map(stint => stint.partner)).keys()
 }
 
-pub fn Side.add(edit self, name: Name, partner: Partner, span: Span) {
+internal fn Side.add(edit self, name: Name, partner: Partner, span: Span) {
   proved require every other: Partner, tick: Int {
     not (@has(name, other, tick) and span.has(tick))
   }
@@ -76,11 +76,11 @@ pub fn Side.add(edit self, name: Name, partner: Partner, span: Span) {
   @histories.get_or_insert(name, History.new()).add(partner, span)
 }
 
-pub fn Side.tail_from(self, name: Name, first: Int) -> Stint<Partner>? {
+internal fn Side.tail_from(self, name: Name, first: Int) -> Stint<Partner>? {
   (try @histories.get(name)).tail_from(first)
 }
 
-pub fn Side.remove_tail(edit self, name: Name, partner: Partner, span: Span) {
+internal fn Side.remove_tail(edit self, name: Name, partner: Partner, span: Span) {
   proved require @has_tail(name, partner, span)
   claim every other_name: Name, other: Partner, tick: Int {
     @has(other_name, other, tick)

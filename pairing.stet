@@ -1,7 +1,7 @@
 // What the map tells its users: pairings, and the reasons that it refuses a change.
 
 import json { Json }
-import ../timeline { Timeline }
+import ./timeline { Timeline }
 import ./span { Span }
 
 // The owner has the label from `start` up to, but not including, `end`. With no end, it's for good.
@@ -66,7 +66,8 @@ BackwardSpan is Shown {
   fn text(self) -> Text { "the span's latest time is before its earliest" }
 }
 
-pub fn span_through<Time: Timeline>(earliest: Time?, latest: Time?) -> Span fails BackwardSpan {
+internal fn span_through<Time: Timeline>(earliest: Time?, latest: Time?) -> Span
+    fails BackwardSpan {
   first = earliest?.tick() else Int.min_value()
   last = latest?.tick() else Int.max_value()
   if last < first { fail BackwardSpan {} }
@@ -74,12 +75,12 @@ pub fn span_through<Time: Timeline>(earliest: Time?, latest: Time?) -> Span fail
 }
 
 // Returns none if the period is empty.
-pub fn span_until<Time: Timeline>(first: Int, end: Time?) -> Span? {
-  limit = end else return Span { first, last: Int.max_value() }
-  if first < limit.tick() { Span { first, last: limit.tick() - 1 } } else { none }
+internal fn span_until<Time: Timeline>(first: Int, end: Time?) -> Span? {
+  limit = end?.tick() else return Span { first, last: Int.max_value() }
+  if first < limit { Span { first, last: limit - 1 } } else { none }
 }
 
-pub fn pairing_of<Label: Copy, Owner: Copy, Time: Timeline>(
+internal fn pairing_of<Label: Copy, Owner: Copy, Time: Timeline>(
   label: Label,
   owner: Owner,
   span: Span,

@@ -1,37 +1,42 @@
 // What one label or one owner was paired with over time. That other side is called its partner.
+//
+// Names here and in side.stet are internal, since each importer of the package would have to prove
+// the `proved require` of a pub function again.
 
 import ./span { Span }
 
-pub data Stint<Partner> { partner: Partner, span: Span }
+internal data Stint<Partner> { partner: Partner, span: Span }
 
-pub type History<Partner: Key + Copy + Owned> { pub readonly stints: List<Stint<Partner>> }
+internal type History<Partner: Key + Copy + Owned> {
+  internal readonly stints: List<Stint<Partner>>,
+}
   claim every j in 0..@stints.size {
     every i in 0..j { precedes(@stints[i], @stints[j]) }
   }
 
 // Stints never overlap, and those with the same partner don't even touch.
-pub spec fn precedes<Partner: Equal>(earlier: Stint<Partner>, later: Stint<Partner>) -> Bool {
+internal spec fn precedes<Partner: Equal>(earlier: Stint<Partner>, later: Stint<Partner>) -> Bool {
   earlier.span.last < later.span.first
     and (earlier.partner != later.partner or earlier.span.last + 1 < later.span.first)
 }
 
-pub spec fn History.has(self, partner: Partner, tick: Int) -> Bool {
+internal spec fn History.has(self, partner: Partner, tick: Int) -> Bool {
   any stint in @stints {
     stint.partner == partner and stint.span.first <= tick <= stint.span.last
   }
 }
 
 // Whether a partner's stint covers a span, and ends with it.
-pub spec fn History.has_tail(self, partner: Partner, span: Span) -> Bool {
+internal spec fn History.has_tail(self, partner: Partner, span: Span) -> Bool {
   (every tick: Int {
     if span.has(tick) { @has(partner, tick) }
   }) and not @has(partner, span.last + 1)
 }
 
-pub fn History.new() -> History<Partner> { History { stints: [] } }
+internal fn History.new() -> History<Partner> { History { stints: [] } }
 
 // Returns the stints that overlap a span, oldest first.
-pub fn History.during(self, span: Span) -> [Stint<Partner>] {
+internal fn History.during(self, span: Span) -> [Stint<Partner>] {
   claim every stint in result { @stints.has(stint) and stint.span.overlaps(span) }
   claim every stint in @stints {
     if stint.span.overlaps(span) { result.has(stint) }
@@ -54,7 +59,7 @@ fn History.locate(self, span: Span) -> (Int, Int) {
 }
 
 // Fills a vacant span, and joins it to any stint of the same partner that it touches.
-pub fn History.add(edit self, partner: Partner, span: Span) {
+internal fn History.add(edit self, partner: Partner, span: Span) {
   proved require every other: Partner, tick: Int { not (@has(other, tick) and span.has(tick)) }
   claim every other: Partner, tick: Int {
     @has(other, tick) == ((old self).has(other, tick) or other == partner and span.has(tick))
@@ -83,7 +88,7 @@ pub fn History.add(edit self, partner: Partner, span: Span) {
 }
 
 // Returns what's left of the stint that covers a tick, from that tick on.
-pub fn History.tail_from(self, first: Int) -> Stint<Partner>? {
+internal fn History.tail_from(self, first: Int) -> Stint<Partner>? {
   claim if result is some(tail) {
     tail.span.first == first and @has_tail(tail.partner, tail.span)
   } else {
@@ -95,7 +100,7 @@ pub fn History.tail_from(self, first: Int) -> Stint<Partner>? {
 }
 
 // Removes the end of a stint, which may be all of it.
-pub fn History.remove_tail(edit self, partner: Partner, span: Span) {
+internal fn History.remove_tail(edit self, partner: Partner, span: Span) {
   proved require @has_tail(partner, span)
   claim every other: Partner, tick: Int {
     @has(other, tick) == ((old self).has(other, tick) and not (other == partner and span.has(tick)))
