@@ -20,6 +20,8 @@ pub type Pairing<Label, Owner, Time> = pairing.Pairing<Label, Owner, Time>
 pub type Refusal<Label, Owner, Time> = pairing.Refusal<Label, Owner, Time>
 pub type BackwardSpan = pairing.BackwardSpan
 
+// Who had each label, and when. Labels and owners can be of any type that could be a Map's key, and
+// times can be Dates, Moments, Ints or any other Timeline.
 pub type TenureMap<Label: Key + Copy + Owned, Owner: Key + Copy + Owned, Time: Timeline> {
   labels: Side<Label, Owner>,
   owners: Side<Owner, Label>,
@@ -145,6 +147,13 @@ pub fn TenureMap.pair(edit self, label: Label, owner: Owner, start: Time, end: T
   claim if fails { identical(self, old self) }
   claim if fails refusal {
     (old self).is_cause(refusal, label, owner, start.tick(), last_tick(end))
+  }
+
+  // The label was free, even of this same owner.
+  claim if succeeds {
+    every any_owner: Owner, tick: Int {
+      not ((old self).pairs(label, any_owner, tick) and start.tick() <= tick <= last_tick(end))
+    }
   }
 
   claim if succeeds {
@@ -358,6 +367,7 @@ fn TenureMap.erase(edit self, label: Label, owner: Owner, span: Span) {
 
 // The claims are written in terms of these definitions, which are never compiled.
 
+// Whether an owner has a label at a tick.
 pub spec fn TenureMap.pairs(self, label: Label, owner: Owner, tick: Int) -> Bool {
   @labels.has(label, owner, tick)
 }
