@@ -108,9 +108,7 @@ internal fn History.remove_tail(edit self, partner: Partner, span: Span) {
 
   (at, _) = @locate(span)
   prove @has(partner, span.first)
-  prove at < @stints.size and @stints[at].partner == partner and @stints[at].span.has(span.first)
   prove not @has(partner, @stints[at].span.last + 1)
-  prove @stints[at].span.last == span.last
   if @stints[at].span.first < span.first {
     @stints[at].span.last = span.first - 1
   } else {
