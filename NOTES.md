@@ -21,3 +21,13 @@
 7. The possible owners for a span are everyone who had the label during it, and nobody else.
 
 ## Other rules
+- If several pairings are in the way, one is named. The label's earliest overlap comes first, then
+  the owner's, then the nearest earlier owner within the rest period, then the nearest later one.
+- A handover's new pairing doesn't inherit the old one's end. With no `end`, it's for good.
+- A release, a handover or a swap only ends the pairing that's in force at its time. Later pairings
+  stay, and may be obstacles.
+- A pairing that any of them ends at its very start is removed, as if it had never been. A handover
+  or a swap still waits out the rest period then.
+- A map has one rest period for all of its labels, which is fixed when it's made.
+- Labels and owners are compared exactly, so "Ann" and "ann" are two owners.
+- `pairings()` gives the labels in no promised order.

@@ -1,2 +1,80 @@
 # tenure
-A two-way map whose pairings hold for periods, for labels that pass from one owner to another.
+Badge numbers, phone extensions and radio tags get handed on, so an old record's label means nothing without its date. This Stet package is a two-way map whose pairings hold for periods, and which is one-to-one at every moment.
+
+Add it to your program with `stet add PATH/TO/tenure local/tenure`.
+
+```stet
+import local/tenure { TenureMap }
+import time { Date }
+
+fn day(text: Str) -> Date { Date.parse(text) else panic("that isn't a date") }
+
+fn main() {
+  // Labels are Ints, owners are Texts and times are Dates. A badge rests 7 days between owners.
+  var badges = TenureMap<Int, Text, Date>.new(rest: 7)
+  badges.pair(41, "Ann", day("2026-01-05"))
+
+  start = badges.hand_over(41, to: "Cy", at: day("2026-03-10"))
+  Console.print("{start}")  // 2026-03-17
+  Console.print(badges.owner_at(41, day("2026-02-01")) else "nobody")  // Ann
+
+  owners = badges.possible_owners(41, day("2026-03-01"), day("2026-03-31"))
+  Console.print(owners.join(" or "))  // Ann or Cy
+
+  badges.pair(41, "Di", day("2026-04-01")) catch refusal {
+    Console.print("{refusal}")  // the label is taken: Cy has 41 from 2026-03-17 onward
+  }
+}
+```
+demo/main.stet is a longer example. To build it, run `stet build demo/main.stet -o tmp/demo`.
+
+## Calls
+A pairing includes its start and not its end. With no end, it goes on for good.
+
+| Call | What it does |
+|-|-|
+| `new(rest)` | Makes an empty map. A label has to be unused for `rest` before it goes to a different owner. That may be zero, and a negative one panics. |
+| `pair(label, owner, start, end)` | Stores a pairing. `end` is optional. History can be entered in any order, and touching periods of the same pair become one. |
+| `release(label, at)` | Ends the pairing that the label has at that time. To withdraw a mistaken pairing, release it at its start. |
+| `hand_over(label, to, at, end)` | Releases the label, and pairs it with a new owner **once it has rested**. `end` is optional. Returns the new start. |
+| `swap(one, other, at)` | Releases two labels, and gives each to the other's owner **once they have rested**. Each owner keeps the end that they had. Returns the new start. |
+| `owner_at(label, time)`, `label_at(owner, time)` | Looks up either side, or returns none. |
+| `possible_owners(label, earliest, latest)` | Lists everyone who had the label in a span. It includes **both** bounds, and either may be `none`. Fails with `BackwardSpan` if they're reversed. |
+| `possible_labels(owner, earliest, latest)` | The same, from the other side. |
+| `label_history(label)`, `owner_history(owner)` | Lists each `Pairing { label, owner, start, end }`, oldest first. |
+| `pairings()` | Lists them all. To save a map, write these as JSON, and to load it, `pair` each in a new map with the same rest. |
+
+A change that's refused changes nothing, and fails with a `Refusal`. Print it for a message, or match on it. The first four cases hold the pairing that's in the way, which `obstacle()` also returns.
+
+| Refusal | Why |
+|-|-|
+| `:label_taken(pairing)` | Somebody has the label during the period, even if it's the same owner. |
+| `:owner_taken(pairing)` | The owner has another label during the period. |
+| `:too_soon_after(pairing)` | The label would still be resting from an earlier owner. |
+| `:too_close_before(pairing)` | The label couldn't rest before a later owner. |
+| `:empty_period` | A new pairing wouldn't start before its end, as when an owner's time runs out during a swap's rest. |
+| `:not_held(label)` | Nobody has the label that was to be given up. |
+| `:same_owner(owner)` | A handover is to the label's own owner, or a swap is of a label with itself. |
+| `:out_of_time` | The rest would run past the last time that there is, such as the year 9999. |
+
+## Types and costs
+Labels and owners can be of any type that could be a Map's key. Times can be `Date`s, with the rest in days, `Moment`s, with a Duration such as `90m`, or `Int`s. For a kind of your own, implement `Timeline`, as tests/times.tests does.
+
+A lookup is a hash lookup and a binary search of one history. A million handovers, with lookups of each, took about half a second and 200 MB with Ints. Entering a pairing moves the later ones of its label and its owner, so load very long histories oldest first: 100,000 pairings of a single label took 2.5 seconds in reverse.
+
+## What's proved
+These hold for any types of label, owner and time.
+- A label never has two owners at once, an owner never has two labels, and the two lookups always agree.
+- Two different owners of a label are always at least the rest period apart.
+- A change that's accepted does exactly what's described above, and leaves all other history alone.
+- A change that's refused changes nothing, and the reason that it gives is true. An obstacle really is held for the period that it shows, and really does conflict.
+- `possible_owners` and `possible_labels` list exactly those that were paired during the span, once each.
+- A label's or an owner's history is true, complete and in order, and no two of its periods of the same pair touch.
+- Dates and Moments come back as they went in, and are kept in their natural order.
+
+## What's only tested
+- `pairings()`, saving as JSON, the messages, and the order of possible owners and labels.
+- That an obstacle is shown with the whole of its period.
+- The changes and lookups are also compared with a day-by-day model (tests/model.tests), and a million pairings are run through a built program (test/large.stet).
+
+Three things are checked at run time, and panic if they're false: the rest isn't negative, a stored start or end converts back to a time (which only a faulty `Timeline` of your own could break), and a pairing that's being ended has a history.
