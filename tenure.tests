@@ -111,6 +111,24 @@ test "a refusal's message names its obstacle" {
     and "{refusal}" == "the label couldn't rest before its next owner: Bob has 8 from 10 onward"
 }
 
+test "a refusal with no obstacle says what was wrong" {
+  var badges = Badges.new(rest: 3)
+  badges.pair(7, "Ann", 10)
+  expect badges.pair(8, "Bob", 10, 10) fails refusal
+    and "{refusal}" == "the pairing wouldn't start before its end"
+  expect badges.release(8, at: 15) fails refusal and "{refusal}" == "nobody has 8 at that time"
+  expect badges.hand_over(7, to: "Ann", at: 15) fails refusal
+    and "{refusal}" == "Ann already has the label"
+  expect badges.hand_over(7, to: "Bob", at: Int.max_value()) fails refusal
+    and "{refusal}" == "the rest period would run past the last time that there is"
+}
+
+test "a backward span's message says what was wrong" {
+  badges = Badges.new(rest: 0)
+  expect badges.possible_owners(7, 5, 4) fails problem
+    and "{problem}" == "the span's latest time is before its earliest"
+}
+
 test "touching periods of the same pair become one, whatever the rest period" {
   var badges = Badges.new(rest: each(0, 3, 100))
   badges.pair(7, "Ann", 20)
