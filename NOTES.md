@@ -23,6 +23,7 @@
 ## Other rules
 - If several pairings are in the way, one is named. The label's earliest overlap comes first, then
   the owner's, then the nearest earlier owner within the rest period, then the nearest later one.
+  A swap goes through all of those for the owner of its first label, and then for the other owner.
 - A handover's new pairing doesn't inherit the old one's end. With no `end`, it's for good.
 - A release, a handover or a swap only ends the pairing that's in force at its time. Later pairings
   stay, and may be obstacles.

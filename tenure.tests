@@ -226,3 +226,39 @@ test "if either half of a swap is refused, neither is made" {
   expect badges.swap(7, 7, 10) fails :same_owner("Ann")
   expect badges == before
 }
+
+test "of several overlaps, the label's earliest is named, and then the owner's earliest" {
+  var badges = Badges.new(rest: 0)
+  badges.pair(7, "Cy", 40, 50)
+  badges.pair(7, "Bob", 30, 40)
+  badges.pair(9, "Ann", 20, 30)
+  badges.pair(8, "Ann", 10, 20)
+  expect badges.pair(7, "Ann", 15) fails :label_taken(obstacle)
+    and obstacle == held(7, "Bob", 30, 40)
+  expect badges.pair(7, "Ann", 15, 30) fails :owner_taken(obstacle)
+    and obstacle == held(8, "Ann", 10, 20)
+}
+
+test "a rest period is named after any overlap, by its nearest earlier and then later pairing" {
+  var badges = Badges.new(rest: 10)
+  for start in [0, 4] { badges.pair(7, "Bob", start, start + 2) }
+  for start in [20, 24] { badges.pair(7, "Cy", start, start + 2) }
+  badges.pair(8, "Ann", 18, 19)
+  expect badges.pair(7, "Ann", 8, 19) fails :owner_taken(obstacle)
+    and obstacle == held(8, "Ann", 18, 19)
+  expect badges.pair(7, "Ann", 8, 18) fails :too_soon_after(obstacle)
+    and obstacle == held(7, "Bob", 4, 6)
+  expect badges.pair(7, "Ann", 16, 18) fails :too_close_before(obstacle)
+    and obstacle == held(7, "Cy", 20, 22)
+}
+
+test "if both halves of a swap are blocked, it names what blocks the first label's owner" {
+  var badges = Badges.new(rest: 5)
+  badges.pair(7, "Ann", 0, 22)
+  badges.pair(7, "Ann", 23)
+  badges.pair(8, "Bob", 0, 20)
+  badges.pair(8, "Bob", 21)
+  expect badges.swap(7, 8, at: 10) fails :label_taken(obstacle) and obstacle == held(8, "Bob", 21)
+  expect badges.swap(8, 7, at: 10) fails :too_close_before(obstacle)
+    and obstacle == held(7, "Ann", 23)
+}

@@ -1,13 +1,14 @@
 // Compares the map with a diary that has a line for each day of each pairing. The diary makes a
 // change blindly, and then keeps it only if the result obeys the rules in SPEC.md.
 
-import tenure { Pairing, TenureMap }
+import tenure { Pairing, Refusal, TenureMap }
 
 type Tag = red | green | blue
 type Bird = kite | owl | tern
 type Day = Int where 0 <= it <= 11
 type Rest = Int where 0 <= it <= 3
 type Tags = TenureMap<Tag, Bird, Int>
+type Reason = Refusal<Tag, Bird, Int>
 
 type Step =
   | pair(Tag, Bird, Day, Day?)
@@ -90,6 +91,51 @@ fn Diary.runs(self) -> List<Pairing<Tag, Bird, Int>> {
   })
 }
 
+fn Diary.run_of(self, line: Line) -> Pairing<Tag, Bird, Int> {
+  @runs().last_where(run => run.label == line.tag and run.start <= line.day)
+    else panic("each line is in a run")
+}
+
+// Returns why a pairing can't be written beside the lines that are kept, in NOTES.md's order.
+fn Diary.reason_against(self, kept: [Line], tag: Tag, bird: Bird, start: Int, end: Int) -> Reason? {
+  if end <= start { return :empty_period }
+  clashes = kept
+    .filter(line => any day in start..end { @clash(line, Line { tag, bird, day }) })
+    .sorted_by(line => line.day)
+  overlaps = clashes.filter(line => start <= line.day < end)
+  if overlaps.first_where(line => line.tag == tag) is some(line) {
+    :label_taken(@run_of(line))
+  } else if overlaps.first() is some(line) {
+    :owner_taken(@run_of(line))
+  } else if clashes.last_where(line => line.day < start) is some(line) {
+    :too_soon_after(@run_of(line))
+  } else {
+    :too_close_before(@run_of(try clashes.first()))
+  }
+}
+
+// Returns the reason that a refused step should be given.
+fn Diary.reason_for(self, step: Step) -> Reason? {
+  var kept = copy self
+  match step {
+    :pair(tag, bird, start, end) => @reason_against(@lines, tag, bird, start, end else horizon)
+    :release(tag, _) => :not_held(tag)
+    :hand_over(tag, to, day, end) => {
+      (from, _) = kept.strike(tag, day) else return :not_held(tag)
+      if from == to { return :same_owner(to) }
+      @reason_against(kept.lines, tag, to, day + @rest, end else horizon)
+    }
+    :swap(one, other, day) => {
+      (bird, end) = kept.strike(one, day) else return :not_held(one)
+      if one == other { return :same_owner(bird) }
+      (other_bird, other_end) = kept.strike(other, day) else return :not_held(other)
+      if min(end, other_end) <= day + @rest { return :empty_period }
+      @reason_against(kept.lines, other, bird, day + @rest, end)
+        else @reason_against(kept.lines, one, other_bird, day + @rest, other_end)
+    }
+  }
+}
+
 fn apply(edit tags: Tags, step: Step) {
   match step {
     :pair(tag, bird, start, end) => tags.pair(tag, bird, start, end)
@@ -105,6 +151,7 @@ fn expect_same_step(edit tags: Tags, edit diary: Diary, step: Step) {
     diary = next
   } else {
     expect apply(edit tags, step) fails refusal
+      and refusal == diary.reason_for(step)
       and if refusal.obstacle() is some(obstacle) { diary.runs().has(obstacle) } else { true }
   }
 
