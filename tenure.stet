@@ -88,6 +88,8 @@ pub fn TenureMap.possible_owners(self, label: Label, earliest: Time?, latest: Ti
     }
   }
 
+  claim if succeeds { result.all_distinct(owner => owner) }
+
   @labels.partners_during(label, span_through(earliest, latest))
 }
 
@@ -102,6 +104,8 @@ pub fn TenureMap.possible_labels(self, owner: Owner, earliest: Time?, latest: Ti
       }
     }
   }
+
+  claim if succeeds { result.all_distinct(label => label) }
 
   @owners.partners_during(owner, span_through(earliest, latest))
 }
