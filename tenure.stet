@@ -153,6 +153,9 @@ pub fn TenureMap.pair(edit self, label: Label, owner: Owner, start: Time, end: T
     (old self).is_cause(refusal, label, owner, start.tick(), last_tick(end))
   }
 
+  // An empty period is refused, and not just ignored.
+  claim if last_tick(end) < start.tick() { fails :empty_period }
+
   // The label was free, even of this same owner.
   claim if succeeds {
     every any_owner: Owner, tick: Int {
@@ -205,6 +208,9 @@ pub fn TenureMap.hand_over(edit self, label: Label, to: Owner, at: Time, end: Ti
     result.tick() == rested and (old self).owner_at(label, at) is some(from) and from != to
   }
 
+  // The label is never taken away with nobody to receive it.
+  claim if succeeds { @pairs(label, to, rested) }
+
   claim if succeeds {
     every any_label: Label, any_owner: Owner, tick: Int {
       spec is_given_up = any_label == label and (old self).keeps(label, any_owner, at.tick(), tick)
@@ -241,6 +247,14 @@ pub fn TenureMap.swap(edit self, one: Label, other: Label, at: Time) -> Time
       and one != other
       and (old self).owner_at(one, at) is not none
       and (old self).owner_at(other, at) is not none
+  }
+
+  // Neither owner gives a label up and gets nothing back.
+  claim if succeeds {
+    every owner: Owner {
+      @pairs(other, owner, rested) == (old self).pairs(one, owner, at.tick())
+        and @pairs(one, owner, rested) == (old self).pairs(other, owner, at.tick())
+    }
   }
 
   claim if succeeds {
