@@ -68,14 +68,13 @@ These hold for any types of label, owner and time.
 - Two different owners of a label are always at least the rest period apart.
 - A change that's accepted adds and ends exactly the periods described above, and leaves all other history alone.
 - An empty period is refused. After a handover the new owner has the label once it has rested, and after a swap each owner has the other's.
-- A change that's refused changes nothing, and the reason that it gives is true. An obstacle really is held for the period that it shows, and really does conflict.
+- A change that's refused changes nothing, and the reason that it gives is true. An obstacle really does conflict, and is shown with the whole of its period and no more.
 - `possible_owners` and `possible_labels` list exactly those that were paired during the span, once each.
 - A label's or an owner's history is true, complete and in order, and no two of its periods of the same pair touch.
 - Dates and Moments come back as they went in, and are kept in their natural order.
 
 ## What's only tested
 - `pairings()`, saving as JSON, the messages, and the order of possible owners and labels.
-- That an obstacle is shown with the whole of its period.
 - The changes and lookups are also compared with a day-by-day model (tests/model.tests), and a million pairings are run through a built program (test/large.stet).
 
 Three things are checked at run time, and panic if they're false: the rest isn't negative, a stored start or end converts back to a time (which only a faulty `Timeline` of your own could break), and a pairing that's being ended has a history.

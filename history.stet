@@ -10,9 +10,13 @@ internal data Stint<Partner> { partner: Partner, span: Span }
 internal type History<Partner: Key + Copy + Owned> {
   internal readonly stints: List<Stint<Partner>>,
 }
-  claim every j in 0..@stints.size {
-    every i in 0..j { precedes(@stints[i], @stints[j]) }
+  claim is_in_order(@stints)
+
+internal spec fn is_in_order<Partner: Equal>(stints: [Stint<Partner>]) -> Bool {
+  every j in 0..stints.size {
+    every i in 0..j { precedes(stints[i], stints[j]) }
   }
+}
 
 // Stints never overlap, and those with the same partner don't even touch.
 internal spec fn precedes<Partner: Equal>(earlier: Stint<Partner>, later: Stint<Partner>) -> Bool {
@@ -41,6 +45,8 @@ internal fn History.during(self, span: Span) -> [Stint<Partner>] {
   claim every stint in @stints {
     if stint.span.overlaps(span) { result.has(stint) }
   }
+
+  claim is_in_order(result)
 
   (from, to) = @locate(span)
   @stints[from..to]

@@ -85,6 +85,9 @@ internal fn pairing_of<Label: Copy, Owner: Copy, Time: Timeline>(
   owner: Owner,
   span: Span,
 ) -> Pairing<Label, Owner, Time> {
+  claim identical(result.label, label) and identical(result.owner, owner)
+  claim result.start.tick() == span.first and last_tick(result.end) == span.last
+
   end: Time? = if span.last == Int.max_value() { none } else { time_at<Time>(span.last + 1) }
   Pairing { label, owner, start: time_at(span.first), end }
 }

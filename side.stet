@@ -1,6 +1,6 @@
 // One direction of the map: a history for each label, or a history for each owner.
 
-import ./history { History, Stint }
+import ./history { History, Stint, is_in_order }
 import ./span { Span }
 
 internal type Side<Name: Key + Copy + Owned, Partner: Key + Copy + Owned> {
@@ -8,6 +8,7 @@ internal type Side<Name: Key + Copy + Owned, Partner: Key + Copy + Owned> {
 }
 
 internal spec fn Side.has(self, name: Name, partner: Partner, tick: Int) -> Bool {
+  opaque
   @histories.get(name) is some(history) and history.has(partner, tick)
 }
 
@@ -17,18 +18,39 @@ internal spec fn Side.has_tail(self, name: Name, partner: Partner, span: Span) -
   }) and not @has(name, partner, span.last + 1)
 }
 
+// Whether a name has a stint's partner for all of its span, and not a tick more either way.
+internal spec fn Side.has_stint(self, name: Name, stint: Stint<Partner>) -> Bool {
+  @has_tail(name, stint.partner, stint.span) and not @has(name, stint.partner, stint.span.first - 1)
+}
+
 internal fn Side.new() -> Side<Name, Partner> { Side { histories: Map() } }
 
 internal fn Side.names(self) -> List<Name> { @histories.keys() }
 
 // Returns all of a name's stints, oldest first.
 internal fn Side.stints(self, name: Name) -> [Stint<Partner>] {
+  claim is_in_order(result)
+  claim every stint in result { @has_stint(name, stint) }
+  claim every partner: Partner, tick: Int {
+    if @has(name, partner, tick) {
+      any stint in result { stint.partner == partner and stint.span.has(tick) }
+    }
+  }
+
   history = @histories.get(name) else return []
   history.stints
 }
 
 // Returns the stints that overlap a span, oldest first.
 internal fn Side.during(self, name: Name, span: Span) -> [Stint<Partner>] {
+  claim is_in_order(result)
+  claim every stint in result { @has_stint(name, stint) and stint.span.overlaps(span) }
+  claim every partner: Partner, tick: Int {
+    if span.has(tick) and @has(name, partner, tick) {
+      any stint in result { stint.partner == partner and stint.span.has(tick) }
+    }
+  }
+
   history = @histories.get(name) else return []
   history.during(span)
 }

@@ -413,9 +413,11 @@ spec fn TenureMap.blocks(
     and (is_overlap or label == new_label and owner != new_owner and is_near)
 }
 
-// Whether the map has a pairing for the whole of its period.
+// Whether the map has a pairing for exactly its period: all of it, and not a tick more either way.
 pub spec fn TenureMap.holds(self, held: Pairing<Label, Owner, Time>) -> Bool {
   @keeps(held.label, held.owner, held.start.tick(), last_tick(held.end))
+    and not @pairs(held.label, held.owner, held.start.tick() - 1)
+    and not @pairs(held.label, held.owner, last_tick(held.end) + 1)
 }
 
 // Whether a refusal is a true reason not to pair a label and an owner for the ticks first..=last.
