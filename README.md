@@ -69,6 +69,7 @@ These hold for any types of label, owner and time.
 - A change that's accepted adds and ends exactly the periods described above, and leaves all other history alone.
 - An empty period is refused. After a handover the new owner has the label once it has rested, and after a swap each owner has the other's.
 - A change that's refused changes nothing, and the reason that it gives is true. An obstacle really does conflict, and is shown with the whole of its period and no more.
+- If several pairings are in the way, the one that's named is the first in the order that NOTES.md gives.
 - `possible_owners` and `possible_labels` list exactly those that were paired during the span, once each.
 - A label's or an owner's history is true, complete and in order, and no two of its periods of the same pair touch.
 - Dates and Moments come back as they went in, and are kept in their natural order.

@@ -99,6 +99,12 @@ internal fn Side.add(edit self, name: Name, partner: Partner, span: Span) {
 }
 
 internal fn Side.tail_from(self, name: Name, first: Int) -> Stint<Partner>? {
+  claim if result is some(tail) {
+    tail.span.first == first and @has_tail(name, tail.partner, tail.span)
+  } else {
+    every partner: Partner { not @has(name, partner, first) }
+  }
+
   (try @histories.get(name)).tail_from(first)
 }
 

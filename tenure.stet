@@ -148,10 +148,14 @@ pub fn TenureMap.pairings(self) -> List<Pairing<Label, Owner, Time>> {
 // order, and one that touches another of the same label and owner is joined to it.
 pub fn TenureMap.pair(edit self, label: Label, owner: Owner, start: Time, end: Time? = none)
     fails Refusal<Label, Owner, Time> {
+  spec request = Request { label, owner, first: start.tick(), last: last_tick(end) }
+
   claim if fails { identical(self, old self) }
   claim if fails refusal {
     (old self).is_cause(refusal, label, owner, start.tick(), last_tick(end))
   }
+
+  claim if fails refusal { (old self).names_first(refusal, request) }
 
   // An empty period is refused, and not just ignored.
   claim if last_tick(end) < start.tick() { fails :empty_period }
@@ -198,11 +202,21 @@ pub fn TenureMap.release(edit self, label: Label, at: Time) fails Refusal<Label,
 pub fn TenureMap.hand_over(edit self, label: Label, to: Owner, at: Time, end: Time? = none) -> Time
     fails Refusal<Label, Owner, Time> {
   spec rested = at.tick() + old @rest_ticks
+  spec request = Request {
+    label,
+    owner: to,
+    first: rested,
+    last: last_tick(end),
+    released: [label],
+    at: at.tick(),
+  }
 
   claim if fails { identical(self, old self) }
   claim if fails refusal {
     (old self).stops_handover(refusal, label, to, at, last_tick(end))
   }
+
+  claim if fails refusal { (old self).names_first(refusal, request) }
 
   claim if succeeds {
     result.tick() == rested and (old self).owner_at(label, at) is some(from) and from != to
@@ -241,6 +255,8 @@ pub fn TenureMap.swap(edit self, one: Label, other: Label, at: Time) -> Time
   claim if fails refusal {
     (old self).stops_swap(refusal, one, other, at) or (old self).stops_swap(refusal, other, one, at)
   }
+
+  claim if fails refusal { (old self).names_first_of_swap(refusal, one, other, at) }
 
   claim if succeeds {
     result.tick() == rested
@@ -317,22 +333,23 @@ fn TenureMap.rested_from(self, tick: Int) -> Time fails Refusal<Label, Owner, Ti
 fn TenureMap.check_room(self, label: Label, owner: Owner, span: Span, release: Release<Label>)
     fails Refusal<Label, Owner, Time> {
   proved require release.labels.is_empty() or release.tick + @rest_ticks <= span.first
+  spec request = release.request(label, owner, span)
+
   claim if fails refusal {
     @is_cause(refusal, label, owner, span.first, span.last)
       and not blames(refusal, release.labels, release.tick)
   }
 
-  claim if succeeds {
-    every any_label: Label, any_owner: Owner, tick: Int {
-      if @blocks(any_label, any_owner, tick, label, owner, span) {
-        release.labels.has(any_label) and @keeps(any_label, any_owner, release.tick, tick)
-      }
-    }
-  }
+  claim if fails refusal { @names_first(refusal, request) }
+  claim if succeeds { @has_room(request) }
 
   same_label = @labels.during(label, span)
   if same_label.first_where(stint => not release.ends(label, stint.span)) is some(stint) {
     fail :label_taken(pairing_of(label, stint.partner, stint.span))
+  }
+
+  prove every any_owner: Owner, tick: Int {
+    if span.has(tick) { not @blocks(request, label, any_owner, tick) }
   }
 
   same_owner = @owners.during(owner, span)
@@ -340,7 +357,29 @@ fn TenureMap.check_room(self, label: Label, owner: Owner, span: Span, release: R
     fail :owner_taken(pairing_of(stint.partner, owner, stint.span))
   }
 
+  prove every any_label: Label, any_owner: Owner, tick: Int {
+    if span.has(tick) { not @blocks(request, any_label, any_owner, tick) }
+  }
+
   nearby = @labels.during(label, span.widened(@rest_ticks))
+  prove every stint in nearby {
+    if stint.span.overlaps(span) {
+      @pairs(label, stint.partner, max(stint.span.first, span.first))
+    }
+  }
+
+  prove every stint in nearby {
+    if stint.span.overlaps(span) { release.ends(label, stint.span) }
+  }
+
+  prove every any_label: Label, any_owner: Owner, tick: Int {
+    if @blocks(request, any_label, any_owner, tick) {
+      any stint in nearby {
+        stint.span.has(tick) and stint.partner != owner and not release.ends(label, stint.span)
+      }
+    }
+  }
+
   earlier = nearby.last_where(
     stint => stint.span.last < span.first
       and stint.partner != owner
@@ -357,10 +396,7 @@ fn TenureMap.check_room(self, label: Label, owner: Owner, span: Span, release: R
 }
 
 fn TenureMap.record(edit self, label: Label, owner: Owner, span: Span) {
-  proved require every any_label: Label, any_owner: Owner, tick: Int {
-    not @blocks(any_label, any_owner, tick, label, owner, span)
-  }
-
+  proved require @has_room(Request { label, owner, first: span.first, last: span.last })
   claim every any_label: Label, any_owner: Owner, tick: Int {
     @pairs(any_label, any_owner, tick)
       == ((old self).pairs(any_label, any_owner, tick)
@@ -397,20 +433,43 @@ pub spec fn TenureMap.keeps(self, label: Label, owner: Owner, first: Int, last: 
   }
 }
 
-// Whether the map has a pairing at a tick that rules out a new one.
-spec fn TenureMap.blocks(
+// A new pairing for the ticks first..=last, and any labels that the same change releases at a tick.
+pub spec data Request<Label, Owner> {
+  label: Label,
+  owner: Owner,
+  first: Int,
+  last: Int,
+  released: List<Label> = [],
+  at: Int = 0,
+}
+
+spec fn Release.request<Label, Owner>(
   self,
   label: Label,
   owner: Owner,
-  tick: Int,
-  new_label: Label,
-  new_owner: Owner,
   span: Span,
+) -> Request<Label, Owner> {
+  Request { label, owner, first: span.first, last: span.last, released: @labels, at: @tick }
+}
+
+// Whether the map has a pairing at a tick that rules out a request, and isn't released by it.
+spec fn TenureMap.blocks(
+  self,
+  request: Request<Label, Owner>,
+  label: Label,
+  owner: Owner,
+  tick: Int,
 ) -> Bool {
-  is_overlap = (label == new_label or owner == new_owner) and span.first <= tick <= span.last
-  is_near = span.first - @rest_ticks <= tick <= span.last + @rest_ticks
+  is_overlap =
+    (label == request.label or owner == request.owner) and request.first <= tick <= request.last
+  is_near = request.first - @rest_ticks <= tick <= request.last + @rest_ticks
   @pairs(label, owner, tick)
-    and (is_overlap or label == new_label and owner != new_owner and is_near)
+    and (is_overlap or label == request.label and owner != request.owner and is_near)
+    and not (request.released.has(label) and @keeps(label, owner, request.at, tick))
+}
+
+spec fn TenureMap.has_room(self, request: Request<Label, Owner>) -> Bool {
+  every label: Label, owner: Owner, tick: Int { not @blocks(request, label, owner, tick) }
 }
 
 // Whether the map has a pairing for exactly its period: all of it, and not a tick more either way.
@@ -474,4 +533,66 @@ pub spec fn TenureMap.stops_swap(
   tail = @labels.tail_from(given, at.tick()) else return refusal == :not_held(given)
   @stops_handover(refusal, wanted, tail.partner, at, tail.span.last)
     and not blames(refusal, [given], at.tick())
+}
+
+// Whether a refusal's obstacle, if it has one, is the first of all that block a request. The order
+// is the label's overlaps and then the owner's, earliest first, and then the earlier owners and the
+// later ones that are within the rest period, nearest first.
+pub spec fn TenureMap.names_first(
+  self,
+  refusal: Refusal<Label, Owner, Time>,
+  request: Request<Label, Owner>,
+) -> Bool {
+  opaque
+  refusal.obstacle() is none
+    or @is_cause(refusal, request.label, request.owner, request.first, request.last)
+      and every label: Label, owner: Owner, tick: Int {
+        not (@blocks(request, label, owner, tick) and passes_over(refusal, request, label, tick))
+      }
+}
+
+// Whether an obstacle with this label, at this tick, should be named before the refusal's own.
+spec fn passes_over<Label: Equal, Owner, Time: Timeline>(
+  refusal: Refusal<Label, Owner, Time>,
+  request: Request<Label, Owner>,
+  label: Label,
+  tick: Int,
+) -> Bool {
+  is_overlap = request.first <= tick <= request.last
+  match refusal {
+    :label_taken(held) => is_overlap and label == request.label and tick < held.start.tick()
+    :owner_taken(held) => is_overlap and (label == request.label or tick < held.start.tick())
+    :too_soon_after(held) => last_tick(held.end) < tick <= request.last
+    :too_close_before(held) => tick < held.start.tick()
+    :empty_period | :not_held(_) | :same_owner(_) | :out_of_time => false
+  }
+}
+
+// The same as `names_first`, for a swap. All that blocks the owner of `one` comes first.
+pub spec fn TenureMap.names_first_of_swap(
+  self,
+  refusal: Refusal<Label, Owner, Time>,
+  one: Label,
+  other: Label,
+  at: Time,
+) -> Bool {
+  tail = @labels.tail_from(one, at.tick()) else return refusal is :not_held(_)
+  other_tail = @labels.tail_from(other, at.tick()) else return refusal is :not_held(_)
+  request = Request {
+    label: other,
+    owner: tail.partner,
+    first: at.tick() + @rest_ticks,
+    last: tail.span.last,
+    released: [one, other],
+    at: at.tick(),
+  }
+
+  other_request = Request {
+    ..request,
+    label: one,
+    owner: other_tail.partner,
+    last: other_tail.span.last,
+  }
+
+  @names_first(refusal, request) or @has_room(request) and @names_first(refusal, other_request)
 }
