@@ -72,10 +72,11 @@ These hold for any types of label, owner and time.
 - If several pairings are in the way, the one that's named is the first in the order that NOTES.md gives.
 - `possible_owners` and `possible_labels` list exactly those that were paired during the span, once each.
 - A label's or an owner's history is true, complete and in order, and no two of its periods of the same pair touch.
+- `pairings()` lists every pairing, whole and once, and nothing else.
 - Dates and Moments come back as they went in, and are kept in their natural order.
 
 ## What's only tested
-- `pairings()`, saving as JSON, the messages, and the order of possible owners and labels.
+- Saving as JSON, the messages, and the order of possible owners and labels.
 - The changes and lookups are also compared with a day-by-day model (tests/model.tests), and a million pairings are run through a built program (test/large.stet).
 
 Three things are checked at run time, and panic if they're false: the rest isn't negative, a stored start or end converts back to a time (which only a faulty `Timeline` of your own could break), and a pairing that's being ended has a history.

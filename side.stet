@@ -25,7 +25,14 @@ internal spec fn Side.has_stint(self, name: Name, stint: Stint<Partner>) -> Bool
 
 internal fn Side.new() -> Side<Name, Partner> { Side { histories: Map() } }
 
-internal fn Side.names(self) -> List<Name> { @histories.keys() }
+internal fn Side.names(self) -> List<Name> {
+  claim result.all_distinct(name => name)
+  claim every name: Name, partner: Partner, tick: Int {
+    if @has(name, partner, tick) { result.has(name) }
+  }
+
+  @histories.keys()
+}
 
 // Returns all of a name's stints, oldest first.
 internal fn Side.stints(self, name: Name) -> [Stint<Partner>] {

@@ -7,6 +7,8 @@ pub module
 
 must only panic explicitly
 
+part proofs/tenure
+
 import ./history { Stint }
 import ./pairing {
   blames, is_between, is_joined_and_in_order, last_tick, overlaps, pairing_of, span_through,
@@ -141,6 +143,24 @@ pub fn TenureMap.owner_history(self, owner: Owner) -> List<Pairing<Label, Owner,
 // Returns one label's history after another. Passing each pairing to `pair`, on a new map with the
 // same rest period, rebuilds this one.
 pub fn TenureMap.pairings(self) -> List<Pairing<Label, Owner, Time>> {
+  // Each is a whole pairing of the map, none is left out, and none is listed twice.
+  claim every held in result { @holds(held) }
+  claim every label: Label, owner: Owner, tick: Int {
+    if @pairs(label, owner, tick) {
+      any held in result {
+        held.label == label and held.owner == owner and overlaps(held, tick, tick)
+      }
+    }
+  }
+
+  claim result.all_distinct(held => (held.label, held.start.tick())) by {
+    groups_stay_distinct(
+      @labels.names(),
+      label => @label_history(label),
+      held => (held.label, held.start.tick()),
+    )
+  }
+
   @labels.names().flat_map(label => @label_history(label))
 }
 
