@@ -1,6 +1,8 @@
 // This file is only here for its proofs. The package's users can't import it.
 
 import time { Date }
+import ./pairing { last_tick, overlaps }
+import ./tenure { Pairing, Refusal, TenureMap }
 import ./timeline { Timeline }
 
 // The map stores ticks, so it relies on getting the same time back from one.
@@ -12,4 +14,90 @@ pub proof fn ticks_lose_nothing(date: Date, moment: Moment) {
 pub proof fn ticks_keep_order(date: Date, other_date: Date, moment: Moment, other_moment: Moment) {
   claim (date < other_date) == (date.tick() < other_date.tick())
   claim (moment < other_moment) == (moment.tick() < other_moment.tick())
+}
+
+// Loads a saved map in the way that README.md gives. Nothing is refused, lost or gained.
+pub fn reloaded<Label: Key + Copy + Owned, Owner: Key + Copy + Owned, Time: Timeline>(
+  map: TenureMap<Label, Owner, Time>,
+  rest: Time.Length,
+) -> TenureMap<Label, Owner, Time> fails Refusal<Label, Owner, Time> {
+  require Time.ticks_in(rest) == map.rest_ticks
+  claim succeeds and every label: Label, owner: Owner, tick: Int {
+    result.pairs(label, owner, tick) == map.pairs(label, owner, tick)
+  }
+
+  saved = map.pairings()
+  var loaded = TenureMap<Label, Owner, Time>.new(rest)
+  for at, next in saved {
+    invariant loaded.rest_ticks == map.rest_ticks
+    invariant every label: Label, owner: Owner, tick: Int {
+      loaded.pairs(label, owner, tick) == any held in saved[..at] {
+        held.label == label and held.owner == owner and overlaps(held, tick, tick)
+      }
+    }
+
+    prove every label: Label, owner: Owner, tick: Int {
+      if loaded.pairs(label, owner, tick) { map.pairs(label, owner, tick) }
+    }
+
+    prove every held in saved[..at] {
+      held.label != next.label or held.start.tick() != next.start.tick()
+    }
+
+    prove every held in saved[..at] {
+      not (held.label == next.label
+        and held.owner == next.owner
+        and overlaps(held, next.start.tick(), last_tick(next.end)))
+    }
+
+    prove every tick: Int {
+      not (loaded.pairs(next.label, next.owner, tick) and overlaps(next, tick, tick))
+    }
+
+    prove every refusal: Refusal<Label, Owner, Time> {
+      not loaded.is_cause(refusal, next.label, next.owner, next.start.tick(), last_tick(next.end))
+    } by {
+      nothing_refuses(map, loaded, next, refusal)
+    }
+
+    loaded.pair(next.label, next.owner, next.start, next.end)
+  }
+
+  loaded
+}
+
+// Part of a map has no cause to refuse one of the map's other pairings.
+proof fn nothing_refuses<Label: Key + Copy + Owned, Owner: Key + Copy + Owned, Time: Timeline>(
+  map: TenureMap<Label, Owner, Time>,
+  loaded: TenureMap<Label, Owner, Time>,
+  next: Pairing<Label, Owner, Time>,
+  refusal: Refusal<Label, Owner, Time>,
+) {
+  require loaded.rest_ticks == map.rest_ticks, map.holds(next)
+  require every label: Label, owner: Owner, tick: Int {
+    if loaded.pairs(label, owner, tick) { map.pairs(label, owner, tick) }
+  }
+
+  require every tick: Int {
+    not (loaded.pairs(next.label, next.owner, tick) and overlaps(next, tick, tick))
+  }
+
+  claim not loaded.is_cause(refusal, next.label, next.owner, next.start.tick(), last_tick(next.end))
+
+  if refusal.obstacle() is some(held) and loaded.holds(held) {
+    // Any conflict shows at an end of one of the two pairings.
+    (first, last) = (next.start.tick(), last_tick(next.end))
+    (held_first, held_last) = (held.start.tick(), last_tick(held.end))
+    prove map.pairs(next.label, next.owner, first) and map.pairs(next.label, next.owner, last)
+    prove loaded.pairs(held.label, held.owner, held_first)
+      and loaded.pairs(held.label, held.owner, held_last)
+    prove map.pairs(held.label, held.owner, held_first)
+      and map.pairs(held.label, held.owner, held_last)
+    if overlaps(held, first, last) {
+      tick = max(first, held_first)
+      prove loaded.pairs(held.label, held.owner, tick)
+      prove map.pairs(held.label, held.owner, tick) and map.pairs(next.label, next.owner, tick)
+      prove held.label != next.label and held.owner != next.owner
+    }
+  }
 }

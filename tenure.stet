@@ -27,7 +27,7 @@ pub type BackwardSpan = pairing.BackwardSpan
 pub type TenureMap<Label: Key + Copy + Owned, Owner: Key + Copy + Owned, Time: Timeline> {
   labels: Side<Label, Owner>,
   owners: Side<Owner, Label>,
-  rest_ticks: Int,
+  internal readonly rest_ticks: Int,
 } where rest_ticks >= 0
   // Both directions agree.
   claim every label: Label, owner: Owner, tick: Int {
