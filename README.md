@@ -73,7 +73,7 @@ These hold for any types of label, owner and time.
 - `possible_owners` and `possible_labels` list exactly those that were paired during the span, once each.
 - A label's or an owner's history is true, complete and in order, and no two of its periods of the same pair touch.
 - `pairings()` lists every pairing, whole and once, and nothing else. If you `pair` them in that order in a new map with the same rest, none is refused, and it has just the same pairings.
-- Dates and Moments come back as they went in, and are kept in their natural order.
+- Dates, Moments and Ints come back as they went in, are kept in their natural order, and rest for just as long as you asked.
 
 ## What's only tested
 - Saving as JSON, the messages, and the order of possible owners and labels.

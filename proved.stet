@@ -6,14 +6,31 @@ import ./tenure { Pairing, Refusal, TenureMap }
 import ./timeline { Timeline }
 
 // The map stores ticks, so it relies on getting the same time back from one.
-pub proof fn ticks_lose_nothing(date: Date, moment: Moment) {
+pub proof fn ticks_lose_nothing(date: Date, moment: Moment, number: Int) {
   claim Date.from_tick(date.tick()) == date
   claim Moment.from_tick(moment.tick()) == moment
+  claim Int.from_tick(number.tick()) == number
 }
 
 pub proof fn ticks_keep_order(date: Date, other_date: Date, moment: Moment, other_moment: Moment) {
   claim (date < other_date) == (date.tick() < other_date.tick())
   claim (moment < other_moment) == (moment.tick() < other_moment.tick())
+}
+
+// The map's claims count a rest in ticks. That's as many days, or as long, as the user asked for.
+pub proof fn rests_are_as_long_as_given(
+  date: Date,
+  days: Int,
+  moment: Moment,
+  later: Moment,
+  number: Int,
+) {
+  claim if date.plus_days(days) is some(rested) {
+    rested.tick() == date.tick() + Date.ticks_in(days)
+  }
+
+  claim later.tick() == moment.tick() + Moment.ticks_in(later - moment)
+  claim number.tick() == number and Int.ticks_in(number) == number
 }
 
 // Loads a saved map in the way that README.md gives. Nothing is refused, lost or gained.
