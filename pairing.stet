@@ -37,6 +37,13 @@ pub type Refusal<Label, Owner, Time> =
 
 // Returns the stored pairing that's in the way, if that's why the change was refused.
 pub fn Refusal.obstacle(self) -> read Pairing<Label, Owner, Time>? {
+  // The map's claims rely on this, and would say less if it ever missed an obstacle.
+  claim match self {
+    :label_taken(held) | :owner_taken(held) | :too_soon_after(held) | :too_close_before(held) =>
+      result is some(named) and identical(named, held)
+    else => result is none
+  }
+
   match self {
     :label_taken(held) | :owner_taken(held) | :too_soon_after(held) | :too_close_before(held) =>
       held
