@@ -1,6 +1,8 @@
 // Uses the map with each kind of time, as an importer would.
 
 import json { Json }
+import sim
+import tasks
 import tenure { Pairing, TenureMap }
 import time { Date }
 import tenure/timeline { Timeline }
@@ -37,6 +39,17 @@ test "a map can be saved as JSON and read back" {
   expect loaded.pairings() == badges.pairings()
 }
 
+// A round trip would still pass if a field were renamed, and users' saved files would be misread.
+test "the JSON that a map is saved as doesn't change" {
+  var badges = TenureMap<Int, Text, Date>.new(rest: 7)
+  badges.pair(7, "Ann", Date { year: 2026, month: 1, day: 5 })
+  _ = badges.hand_over(7, "Bob", Date { year: 2026, month: 3, day: 1 })
+  saved = `{"pairings":[{"label":7,"owner":"Ann","start":"2026-01-05","end":"2026-03-01"},`
+    + `{"label":7,"owner":"Bob","start":"2026-03-08"}]}`
+  expect json.encode(Register { pairings: badges.pairings() }) == saved
+  expect json.decode<Register>(saved).pairings == badges.pairings()
+}
+
 data Season { year: u16 }
 
 Season is Timeline {
@@ -51,4 +64,29 @@ test "a program can bring its own kind of time" {
   var shirts = TenureMap<u8, Text, Season>.new(rest: 1)
   shirts.pair(10, "Ann", Season { year: 2020 })
   expect shirts.hand_over(10, "Bob", Season { year: 2025 }) == Season { year: 2026 }
+}
+
+test "a negative rest panics" {
+  sim.allow_panics(1)
+  expect tasks.isolated(
+    () => TenureMap<Int, Text, Int>.new(rest: -1).pairings()
+  ) fails tasks.StopReport { reason: :panic, .. }
+}
+
+// Its ticks can't be turned back into times.
+data FaultyTime { count: Int }
+
+FaultyTime is Timeline {
+  Length = Int
+
+  fn tick(self) -> Int { @count }
+  fn from_tick(_tick: Int) -> FaultyTime? { none }
+  fn ticks_in(length: Int) -> Int { length }
+}
+
+test "a faulty kind of time panics, and doesn't drop a pairing from the list" {
+  sim.allow_panics(1)
+  var badges = TenureMap<Int, Text, FaultyTime>.new(rest: 0)
+  badges.pair(7, "Ann", FaultyTime { count: 1 })
+  expect tasks.isolated(() => badges.pairings()) fails tasks.StopReport { reason: :panic, .. }
 }
