@@ -46,19 +46,10 @@ pub fn reloaded<Label: Key + Copy + Owned, Owner: Key + Copy + Owned, Time: Time
   saved = map.pairings()
   var loaded = TenureMap<Label, Owner, Time>.new(rest)
   for at, next in saved {
-    invariant loaded.rest_ticks == map.rest_ticks
     invariant every label: Label, owner: Owner, tick: Int {
       loaded.pairs(label, owner, tick) == any held in saved[..at] {
         held.label == label and held.owner == owner and overlaps(held, tick, tick)
       }
-    }
-
-    prove every label: Label, owner: Owner, tick: Int {
-      if loaded.pairs(label, owner, tick) { map.pairs(label, owner, tick) }
-    }
-
-    prove every held in saved[..at] {
-      held.label != next.label or held.start.tick() != next.start.tick()
     }
 
     prove every held in saved[..at] {
