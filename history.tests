@@ -1,6 +1,11 @@
 fn history_of(rows: [(Char, Int, Int)]) -> History<Char> {
   var history = History<Char>.new()
-  for (partner, first, last) in rows { history.add(partner, Span { first, last }) }
+  for (partner, first, last) in rows {
+    // The map's calls of `add` are proved to pass a vacant span, but a test's aren't.
+    if not history.during(Span { first, last }).is_empty() { panic("the rows overlap") }
+    history.add(partner, Span { first, last })
+  }
+
   history
 }
 
