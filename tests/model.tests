@@ -199,6 +199,12 @@ test "a map's pairings rebuild it, even in reverse" (rest: Rest, steps: List<Ste
   for tag in Tag.all { expect rebuilt.label_history(tag) == tags.label_history(tag) }
 }
 
+test "a map's pairings are one label's history after another" (rest: Rest, steps: List<Step>) {
+  (tags, diary) = play(rest, steps)
+  order = Set.of(tags.pairings().map(held => held.label) + Tag.all).keys()
+  expect tags.pairings() == order.flat_map(tag => diary.runs().filter(run => run.label == tag))
+}
+
 // Most random handovers and swaps are refused, so this tries all of them on a busy map.
 test "every possible handover and swap agrees with the diary" {
   (tags, diary) = play(each(0, 1, 2), [
