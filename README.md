@@ -63,7 +63,6 @@ Labels and owners can be of any type that could be a Map's key. Times can be `Da
 A lookup is a hash lookup and a binary search of one history. A million handovers, with lookups of each, took about half a second and 200 MB with Ints. Entering a pairing moves the later ones of its label and its owner, so load very long histories oldest first: 100,000 pairings of a single label took 2.5 seconds in reverse.
 
 ## What's proved
-These hold for any types of label, owner and time.
 - A label never has two owners at once, an owner never has two labels, and the two lookups always agree.
 - Two different owners of a label are always at least the rest period apart.
 - A change that's accepted adds and ends exactly the periods described above, and leaves all other history alone.
@@ -75,8 +74,17 @@ These hold for any types of label, owner and time.
 - `pairings()` lists every pairing, whole and once, and nothing else. If you `pair` them in that order in a new map with the same rest, none is refused, and it has just the same pairings.
 - Dates, Moments and Ints come back as they went in, are kept in their natural order, and rest for just as long as you asked.
 
-## What's only tested
-- Saving as JSON, the messages, and the order of possible owners and labels.
-- The changes and lookups are also compared with a day-by-day model (tests/model.tests), and a million pairings are run through a built program (test/large.stet).
+### Where the proofs stop
+- They cover any `Timeline`, but are run with Int labels, and with Int and Text owners. The code only hashes, compares and copies those, and some other types are tested.
+- They count time in ticks. With a `Timeline` of your own, it's up to you that its ticks follow its times, and that `ticks_in` is right.
+- They're about calls that return, and say nothing of time or memory.
 
-Three things are checked at run time, and panic if they're false: the rest isn't negative, a stored start or end converts back to a time (which only a faulty `Timeline` of your own could break), and a pairing that's being ended has a history.
+## What's only tested
+- The exact words of each `Refusal` and of `BackwardSpan`.
+- The JSON that pairings are saved as and read from, and loading them in another order.
+- The order of possible owners and labels, and that `pairings()` gives one label's history after another.
+- Which refusal is given if one with no obstacle applies along with another, as when a handover is to the same owner and for an empty period.
+- The changes, their refusals and the lookups are also compared with a day-by-day model (tests/model.tests), and a million pairings are run through a built program (test/large.stet). That checks their answers, and not the costs above.
+
+## What's checked at run time
+Three things panic if they're false: the rest isn't negative, a stored start or end converts back to a time (which only a faulty `Timeline` of your own could break), and a pairing that's being ended has a history.

@@ -382,6 +382,8 @@ fn TenureMap.check_room(self, label: Label, owner: Owner, span: Span, release: R
   }
 
   nearby = @labels.during(label, span.widened(@rest_ticks))
+
+  // Any overlap that's left is being released, so only another owner's nearby stint can block.
   prove every stint in nearby {
     if stint.span.overlaps(span) {
       @pairs(label, stint.partner, max(stint.span.first, span.first))
