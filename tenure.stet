@@ -402,17 +402,42 @@ fn TenureMap.check_room(self, label: Label, owner: Owner, span: Span, release: R
     }
   }
 
-  earlier = nearby.last_where(
-    stint => stint.span.last < span.first
-      and stint.partner != owner
-      and not release.ends(label, stint.span)
-  )
-  if earlier is some(stint) {
+  // Only the nearest stint on each side matters. If it's this owner's own, any other owner is
+  // already a whole rest period beyond it.
+  prove every stint in nearby {
+    @pairs(label, stint.partner, stint.span.first) and @pairs(label, stint.partner, stint.span.last)
+  }
+
+  prove every j in 0..nearby.size {
+    every i in 0..j {
+      nearby[i].partner == nearby[j].partner
+        or nearby[j].span.first - nearby[i].span.last > @rest_ticks
+    }
+  }
+
+  earlier = nearby[..nearby.partition_point(stint => stint.span.last < span.first)].last()
+  later = nearby[nearby.partition_point(stint => stint.span.first <= span.last)..].first()
+  prove every stint in nearby {
+    if stint.span.last < span.first {
+      earlier is some(nearest)
+        and nearest.partner == stint.partner
+        and stint.span.last <= nearest.span.last < span.first
+    }
+  }
+
+  prove every stint in nearby {
+    if span.last < stint.span.first {
+      later is some(nearest)
+        and nearest.partner == stint.partner
+        and span.last < nearest.span.first <= stint.span.first
+    }
+  }
+
+  if earlier is some(stint) and stint.partner != owner and not release.ends(label, stint.span) {
     fail :too_soon_after(pairing_of(label, stint.partner, stint.span))
   }
 
-  later = nearby.first_where(stint => span.last < stint.span.first and stint.partner != owner)
-  if later is some(stint) {
+  if later is some(stint) and stint.partner != owner {
     fail :too_close_before(pairing_of(label, stint.partner, stint.span))
   }
 }
