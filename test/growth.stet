@@ -52,4 +52,9 @@ fn main() {
       }
     }
   }
+
+  // Two people trade two labels back and forth, and the map is saved and loaded as README.md says.
+  traded = Shape { labels: 2, owners: 2, visits: 1, rest: 0 }
+  saved = enter("entering {traded}", traded.history(), traded.rest, limit).pairings()
+  _ = enter("loading {traded}", saved, traded.rest, limit)
 }
