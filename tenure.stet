@@ -161,6 +161,11 @@ pub fn TenureMap.pairings(self) -> List<Pairing<Label, Owner, Time>> {
     )
   }
 
+  // None starts before one that's ahead of it, so loading them never has to move a stored one.
+  claim every j in 0..result.size {
+    every i in 0..j { result[i].start.tick() <= result[j].start.tick() }
+  }
+
   @labels.names().flat_map(label => @label_history(label))
 }
 

@@ -1,6 +1,6 @@
-// Checks that the time to enter a long history doesn't grow much faster than the history does,
-// whatever its shape. Machines differ, so the limit is a multiple of the time that an ordinary
-// history takes here.
+// Checks that the time to enter a long history, or to load it once it's saved, doesn't grow much
+// faster than the history does, whatever its shape. Machines differ, so the limit is a multiple of
+// the time that an ordinary history takes here.
 
 import tenure { Pairing, TenureMap }
 
@@ -42,19 +42,15 @@ fn main() {
   _ = enter("entering {ordinary}", ordinary.history(), ordinary.rest, limit: 10m)
   limit = (Clock.monotonic() - started) * 15
 
-  for labels in [1, 10] {
+  for labels in [1, 2, 10] {
     for owners in [labels, pairing_count] {
       for visits in [1, pairing_count] {
         for rest in [0, 1_000_000_000] {
           shape = Shape { labels, owners, visits, rest }
-          _ = enter("entering {shape}", shape.history(), rest, limit)
+          tags = enter("entering {shape}", shape.history(), rest, limit)
+          _ = enter("loading {shape}", tags.pairings(), rest, limit)
         }
       }
     }
   }
-
-  // Two people trade two labels back and forth, and the map is saved and loaded as README.md says.
-  traded = Shape { labels: 2, owners: 2, visits: 1, rest: 0 }
-  saved = enter("entering {traded}", traded.history(), traded.rest, limit).pairings()
-  _ = enter("loading {traded}", saved, traded.rest, limit)
 }
