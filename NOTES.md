@@ -31,4 +31,4 @@
   or a swap still waits out the rest period then.
 - A map has one rest period for all of its labels, which is fixed when it's made.
 - Labels and owners are compared exactly, so "Ann" and "ann" are two owners.
-- `pairings()` gives the labels in no promised order.
+- In `pairings()`, those that start at the same time are in no promised order.

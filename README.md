@@ -42,7 +42,7 @@ A pairing includes its start and not its end. With no end, it goes on for good.
 | `possible_owners(label, earliest, latest)` | Lists everyone who had the label in a span. It includes **both** bounds, and either may be `none`. Fails with `BackwardSpan` if they're reversed. |
 | `possible_labels(owner, earliest, latest)` | The same, from the other side. |
 | `label_history(label)`, `owner_history(owner)` | Lists each `Pairing { label, owner, start, end }`, oldest first. |
-| `pairings()` | Lists them all. To save a map, write these as JSON, and to load it, `pair` each in a new map with the same rest. |
+| `pairings()` | Lists them all, oldest first. To save a map, write these as JSON, and to load it, `pair` each in a new map with the same rest. |
 
 A change that's refused changes nothing, and fails with a `Refusal`. Print it for a message, or match on it. The first four cases hold the pairing that's in the way, which `obstacle()` also returns.
 
@@ -71,7 +71,7 @@ A lookup is a hash lookup and a binary search of one history. A million handover
 - If several pairings are in the way, the one that's named is the first in the order that NOTES.md gives.
 - `possible_owners` and `possible_labels` list exactly those that were paired during the span, once each.
 - A label's or an owner's history is true, complete and in order, and no two of its periods of the same pair touch.
-- `pairings()` lists every pairing, whole and once, and nothing else. If you `pair` them in that order in a new map with the same rest, none is refused, and it has just the same pairings.
+- `pairings()` lists every pairing, whole, once and oldest first, and nothing else. If you `pair` them in that order in a new map with the same rest, none is refused, and it has just the same pairings.
 - Dates, Moments and Ints come back as they went in, are kept in their natural order, and rest for just as long as you asked.
 
 ### Where the proofs stop
@@ -82,7 +82,7 @@ A lookup is a hash lookup and a binary search of one history. A million handover
 ## What's only tested
 - The exact words of each `Refusal` and of `BackwardSpan`.
 - The JSON that pairings are saved as and read from, and loading them in another order.
-- The order of possible owners and labels, and that `pairings()` gives one label's history after another.
+- The order of possible owners and labels.
 - Which refusal is given if one with no obstacle applies along with another, as when a handover is to the same owner and for an empty period.
 - The changes, their refusals and the lookups are also compared with a day-by-day model (tests/model.tests), and a million pairings are run through a built program (test/large.stet). That checks their answers, and not the costs above.
 

@@ -140,8 +140,8 @@ pub fn TenureMap.owner_history(self, owner: Owner) -> List<Pairing<Label, Owner,
   @owners.stints(owner).map(stint => pairing_of(stint.partner, owner, stint.span))
 }
 
-// Returns one label's history after another. Passing each pairing to `pair`, on a new map with the
-// same rest period, rebuilds this one.
+// Returns all the pairings, oldest first. Passing each to `pair`, on a new map with the same rest
+// period, rebuilds this one.
 pub fn TenureMap.pairings(self) -> List<Pairing<Label, Owner, Time>> {
   // Each is a whole pairing of the map, none is left out, and none is listed twice.
   claim every held in result { @holds(held) }
@@ -153,7 +153,15 @@ pub fn TenureMap.pairings(self) -> List<Pairing<Label, Owner, Time>> {
     }
   }
 
-  claim result.all_distinct(held => (held.label, held.start.tick())) by {
+  claim result.all_distinct(held => (held.label, held.start.tick()))
+
+  // None starts before one that's ahead of it, so loading them never has to move a stored one.
+  claim every j in 0..result.size {
+    every i in 0..j { result[i].start.tick() <= result[j].start.tick() }
+  }
+
+  var all = @labels.names().flat_map(label => @label_history(label))
+  prove all.all_distinct(held => (held.label, held.start.tick())) by {
     groups_stay_distinct(
       @labels.names(),
       label => @label_history(label),
@@ -161,12 +169,16 @@ pub fn TenureMap.pairings(self) -> List<Pairing<Label, Owner, Time>> {
     )
   }
 
-  // None starts before one that's ahead of it, so loading them never has to move a stored one.
-  claim every j in 0..result.size {
-    every i in 0..j { result[i].start.tick() <= result[j].start.tick() }
+  prove every label: Label, owner: Owner, tick: Int {
+    if @pairs(label, owner, tick) {
+      any held in all {
+        held.label == label and held.owner == owner and overlaps(held, tick, tick)
+      }
+    }
   }
 
-  @labels.names().flat_map(label => @label_history(label))
+  all.sort_by_int(held => held.start.tick())
+  all
 }
 
 // Gives a label to an owner from `start` until `end`, or for good. Pairings can be entered in any

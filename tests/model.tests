@@ -199,10 +199,14 @@ test "a map's pairings rebuild it, even in reverse" (rest: Rest, steps: List<Ste
   for tag in Tag.all { expect rebuilt.label_history(tag) == tags.label_history(tag) }
 }
 
-test "a map's pairings are one label's history after another" (rest: Rest, steps: List<Step>) {
+test "a map's pairings are the diary's, oldest first" (rest: Rest, steps: List<Step>) {
   (tags, diary) = play(rest, steps)
-  order = Set.of(tags.pairings().map(held => held.label) + Tag.all).keys()
-  expect tags.pairings() == order.flat_map(tag => diary.runs().filter(run => run.label == tag))
+  pairings = tags.pairings()
+  expect pairings.map(held => held.start).is_sorted()
+
+  // Those that start together are in no promised order.
+  expect pairings.sorted_by(held => (held.start, Int(held.label)))
+    == diary.runs().sorted_by(run => (run.start, Int(run.label)))
 }
 
 // Most random handovers and swaps are refused, so this tries all of them on a busy map.
