@@ -71,7 +71,7 @@ A lookup is a hash lookup and a binary search of one history. A million handover
 - If several pairings are in the way, the one that's named is the first in the order that NOTES.md gives.
 - `possible_owners` and `possible_labels` list exactly those that were paired during the span, once each.
 - A label's or an owner's history is true, complete and in order, and no two of its periods of the same pair touch.
-- `pairings()` lists every pairing, whole, once and oldest first, and nothing else. If you `pair` them in that order in a new map with the same rest, none is refused, and it has just the same pairings.
+- `pairings()` lists every pairing, whole, once and oldest first, and nothing else. If you `pair` them, in any order, in a new map with the same rest, none is refused, and it has just the same pairings.
 - Dates, Moments and Ints come back as they went in, are kept in their natural order, and rest for just as long as you asked.
 
 ### Where the proofs stop
@@ -81,7 +81,7 @@ A lookup is a hash lookup and a binary search of one history. A million handover
 
 ## What's only tested
 - The exact words of each `Refusal` and of `BackwardSpan`.
-- The JSON that pairings are saved as and read from, and loading them in another order.
+- The JSON that pairings are saved as and read from.
 - The order of possible owners and labels.
 - Which refusal is given if one with no obstacle applies along with another, as when a handover is to the same owner and for an empty period.
 - The changes, their refusals and the lookups are also compared with a day-by-day model (tests/model.tests), and a million pairings are run through a built program (test/large.stet). That checks their answers, and not the costs above.

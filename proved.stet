@@ -43,7 +43,30 @@ pub fn reloaded<Label: Key + Copy + Owned, Owner: Key + Copy + Owned, Time: Time
     result.pairs(label, owner, tick) == map.pairs(label, owner, tick)
   }
 
-  saved = map.pairings()
+  loaded_from(map.pairings(), rest, map)
+}
+
+// The same for a map's pairings in any order, as a database might give them back.
+fn loaded_from<Label: Key + Copy + Owned, Owner: Key + Copy + Owned, Time: Timeline>(
+  saved: [Pairing<Label, Owner, Time>],
+  rest: Time.Length,
+  map: TenureMap<Label, Owner, Time>,
+) -> TenureMap<Label, Owner, Time> fails Refusal<Label, Owner, Time> {
+  require Time.ticks_in(rest) == map.rest_ticks
+  proved require every held in saved { map.holds(held) }
+  proved require saved.all_distinct(held => (held.label, held.start.tick()))
+  proved require every label: Label, owner: Owner, tick: Int {
+    if map.pairs(label, owner, tick) {
+      any held in saved {
+        held.label == label and held.owner == owner and overlaps(held, tick, tick)
+      }
+    }
+  }
+
+  claim succeeds and every label: Label, owner: Owner, tick: Int {
+    result.pairs(label, owner, tick) == map.pairs(label, owner, tick)
+  }
+
   var loaded = TenureMap<Label, Owner, Time>.new(rest)
   for at, next in saved {
     invariant every label: Label, owner: Owner, tick: Int {
