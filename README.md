@@ -72,6 +72,7 @@ A lookup is a hash lookup and a binary search of one history. A million handover
 - `possible_owners` and `possible_labels` list exactly those that were paired during the span, once each.
 - A label's or an owner's history is true, complete and in order, and no two of its periods of the same pair touch.
 - `pairings()` lists every pairing, whole, once and oldest first, and nothing else. If you `pair` them, in any order, in a new map with the same rest, none is refused, and it has just the same pairings.
+- A list of pairings is read back from JSON just as it was written, with Int labels, Text owners, and Dates, Moments or Ints.
 - Dates, Moments and Ints come back as they went in, are kept in their natural order, and rest for just as long as you asked.
 
 ### Where the proofs stop
@@ -81,7 +82,7 @@ A lookup is a hash lookup and a binary search of one history. A million handover
 
 ## What's only tested
 - The exact words of each `Refusal` and of `BackwardSpan`.
-- The JSON that pairings are saved as and read from.
+- The exact JSON that pairings are saved as.
 - The order of possible owners and labels.
 - Which refusal is given if one with no obstacle applies along with another, as when a handover is to the same owner and for an empty period.
 - The changes, their refusals and the lookups are also compared with a day-by-day model (tests/model.tests), and a million pairings are run through a built program (test/large.stet). That checks their answers, and not the costs above.

@@ -1,5 +1,6 @@
 // This file is only here for its proofs. The package's users can't import it.
 
+import json
 import time { Date }
 import ./pairing { last_tick, overlaps }
 import ./tenure { Pairing, Refusal, TenureMap }
@@ -31,6 +32,17 @@ pub proof fn rests_are_as_long_as_given(
 
   claim later.tick() == moment.tick() + Moment.ticks_in(later - moment)
   claim number.tick() == number and Int.ticks_in(number) == number
+}
+
+// A pairing is read back from JSON just as it was written, with each kind of time.
+pub proof fn json_loses_nothing(
+  dated: List<Pairing<Int, Text, Date>>,
+  timed: List<Pairing<Int, Text, Moment>>,
+  counted: List<Pairing<Int, Text, Int>>,
+) {
+  claim json.try_decode<List<Pairing<Int, Text, Date>>>(json.encode(dated)) == dated
+  claim json.try_decode<List<Pairing<Int, Text, Moment>>>(json.encode(timed)) == timed
+  claim json.try_decode<List<Pairing<Int, Text, Int>>>(json.encode(counted)) == counted
 }
 
 // Loads a saved map in the way that README.md gives. Nothing is refused, lost or gained.
