@@ -35,7 +35,7 @@ A pairing includes its start and not its end. With no end, it goes on for good.
 |-|-|
 | `new(rest)` | Makes an empty map. A label has to be unused for `rest` before it goes to a different owner. That may be zero, and a negative one panics. |
 | `pair(label, owner, start, end)` | Stores a pairing. `end` is optional. History can be entered in any order, and touching periods of the same pair become one. |
-| `release(label, at)` | Ends the pairing that the label has at that time. To withdraw a mistaken pairing, release it at its start. |
+| `release(label, at)` | Ends the pairing that the label has at that time. To withdraw a mistaken pairing, release it at its start. If it was joined to a later period of the same pair, **that goes too**, so `pair` that one again. |
 | `hand_over(label, to, at, end)` | Releases the label, and pairs it with a new owner **once it has rested**. `end` is optional. Returns the new start. |
 | `swap(one, other, at)` | Releases two labels, and gives each to the other's owner **once they have rested**. Each owner keeps the end that they had. Returns the new start. |
 | `owner_at(label, time)`, `label_at(owner, time)` | Looks up either side, or returns none. |

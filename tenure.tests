@@ -167,6 +167,17 @@ test "a pairing that's released at its start leaves no trace, and needs no rest"
   expect badges == Badges.new(rest: 3)
 }
 
+test "a mistake that was joined to a true pairing is withdrawn by releasing and pairing again" {
+  var badges = Badges.new(rest: 3)
+  badges.pair(7, "Ann", 20)
+  before = copy badges
+  badges.pair(7, "Ann", 10, 20)
+  badges.release(7, at: 10)
+  expect badges.pairings() == []
+  badges.pair(7, "Ann", 20)
+  expect badges == before
+}
+
 test "a handover waits for the label to rest, and no longer" {
   rest = each(0, 3)
   var badges = Badges.new(rest)
