@@ -36,6 +36,17 @@ test "a period that ends at the last tick isn't mistaken for an open one" {
   expect badges.owner_at(7, Int.max_value()) is none
   badges.pair(7, "Bob", Int.max_value())
   expect badges.owner_at(7, Int.max_value()) == "Bob"
+  expect badges.pairings()
+    == [held(7, "Ann", Int.min_value(), Int.max_value()), held(7, "Bob", Int.max_value())]
+}
+
+test "the first tick there is can be searched, and is followed by a rest" {
+  first = Int.min_value()
+  var badges = Badges.new(rest: 3)
+  badges.pair(7, "Ann", first, first + 1)
+  expect badges.possible_owners(7, none, first) == ["Ann"]
+  expect badges.pair(7, "Bob", first + each(1..=3)) fails :too_soon_after(_)
+  badges.pair(7, "Bob", first + 4)
 }
 
 test "a label rests for exactly its rest period, on both sides of a pairing" {
