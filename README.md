@@ -42,7 +42,7 @@ A pairing includes its start and not its end. With no end, it goes on for good.
 | `possible_owners(label, earliest, latest)` | Lists everyone who had the label in a span. It includes **both** bounds, and either may be `none`. Fails with `BackwardSpan` if they're reversed. |
 | `possible_labels(owner, earliest, latest)` | The same, from the other side. |
 | `label_history(label)`, `owner_history(owner)` | Lists each `Pairing { label, owner, start, end }`, oldest first. |
-| `pairings()` | Lists them all, oldest first. To save a map, write these as JSON, and to load it, `pair` each in a new map with the same rest. |
+| `pairings()` | Lists them all, oldest first. To save a map, write these as JSON, and to load it, `pair` each in a new map with the same rest, which you have to keep yourself. If people edit the file, read it with `json.decode_strict`, or a misspelled `end` means for good. |
 
 A change that's refused changes nothing, and fails with a `Refusal`. Print it for a message, or match on it. The first four cases hold the pairing that's in the way, which `obstacle()` also returns.
 

@@ -50,6 +50,12 @@ test "the JSON that a map is saved as doesn't change" {
   expect json.decode<Register>(saved).pairings == badges.pairings()
 }
 
+test "a strict read refuses a misspelled end, which a plain one takes to mean for good" {
+  edited = `{"pairings":[{"label":7,"owner":"Ann","start":"2026-01-05","End":"2026-03-01"}]}`
+  expect json.decode<Register>(edited).pairings[0].end is none
+  expect json.decode_strict<Register>(edited) fails json.Error { .. }
+}
+
 data Season { year: u16 }
 
 Season is Timeline {
