@@ -60,7 +60,7 @@ A change that's refused changes nothing, and fails with a `Refusal`. Print it fo
 ## Types and costs
 Labels and owners can be of any type that could be a Map's key. Times can be `Date`s, with the rest in days, `Moment`s, with a Duration such as `90m`, or `Int`s. For a kind of your own, implement `Timeline`, as tests/times.tests does.
 
-A lookup is a hash lookup and a binary search of one history. A million handovers, with lookups of each, took about half a second and 200 MB with Ints. Entering a pairing moves the later ones of its label and its owner, so load very long histories oldest first: 100,000 pairings of a single label took 2.5 seconds in reverse.
+A lookup is a hash lookup and a binary search of one history. A million handovers, with lookups of each, took about half a second and 200 MB with Ints. Entering a pairing moves the later ones of its label and its owner, so load very long histories oldest first, as `pairings()` gives them. In reverse the time is quadratic: 100,000 pairings of a single label took 3.5 seconds, and 400,000 took 80.
 
 ## What's proved
 - A label never has two owners at once, an owner never has two labels, and the two lookups always agree.
@@ -77,7 +77,7 @@ A lookup is a hash lookup and a binary search of one history. A million handover
 
 ### Where the proofs stop
 - They cover any `Timeline`, but are run with Int labels, and with Int and Text owners. The code only hashes, compares and copies those, and some other types are tested.
-- They count time in ticks. With a `Timeline` of your own, it's up to you that its ticks follow its times, and that `ticks_in` is right.
+- They count time in ticks. With a `Timeline` of your own, it's up to you that its ticks follow its times, and that `ticks_in` is right. If two of its times share a tick, the map takes them for the same time, and nothing warns you.
 - They're about calls that return, and say nothing of time or memory.
 
 ## What's only tested
@@ -85,7 +85,8 @@ A lookup is a hash lookup and a binary search of one history. A million handover
 - The exact JSON that pairings are saved as.
 - The order of possible owners and labels.
 - Which refusal is given if one with no obstacle applies along with another, as when a handover is to the same owner and for an empty period.
-- The changes, their refusals and the lookups are also compared with a day-by-day model (tests/model.tests), and a million pairings are run through a built program (test/large.stet). That checks their answers, and not the costs above.
+- The changes, their refusals and the lookups are also compared with a day-by-day model (tests/model.tests), and a million pairings are run through a built program (test/large.stet). That checks their answers.
+- That long histories of many shapes are entered oldest first, and loaded again, in at most 15 times as long as an ordinary one takes (test/growth.stet). The figures above were measured by hand.
 
 ## What's checked at run time
 Three things panic if they're false: the rest isn't negative, a stored start or end converts back to a time (which only a faulty `Timeline` of your own could break), and a pairing that's being ended has a history.
