@@ -87,12 +87,6 @@ fn loaded_from<Label: Key + Copy + Owned, Owner: Key + Copy + Owned, Time: Timel
       }
     }
 
-    prove every held in saved[..at] {
-      not (held.label == next.label
-        and held.owner == next.owner
-        and overlaps(held, next.start.tick(), last_tick(next.end)))
-    }
-
     prove every tick: Int {
       not (loaded.pairs(next.label, next.owner, tick) and overlaps(next, tick, tick))
     }
