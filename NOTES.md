@@ -1,34 +1,41 @@
 # Notes
 
 ## Open questions
-- **Does a handover or a swap have to wait out the rest period?** SPEC.md gives no exception, so
-  it does. The old pairing ends at the time given, and the new one starts a rest period later. So
-  in a swap, both owners are without a label in between.
-- **Is it reuse when a label goes back to the owner who last had it?** We say no, since no record
-  could be put down to the wrong owner. That owner doesn't have to wait.
-- **Do owners rest too?** We say no. An owner may take a new label as they give up the old one.
-- **In a swap, does a planned end go with the label or with the owner?** We say the owner, so a
-  visitor who swaps badges with an employee still leaves on the same day.
+- **In a swap, does a retirement in the second half outrank a pairing that blocks the first?** The
+  ticket ranks it just before "label taken", and a swap has always checked one owner in full and
+  then the other. We keep that, so the first owner's obstacle is named.
 
 ## Rules that must always hold
 1. A label never has two owners at once, and an owner never has two labels.
 2. Asking who had a label and asking what that owner had always agree.
 3. A label never goes to another owner until it has rested, in whatever order pairings are entered.
-4. A change that's refused changes nothing, and names what's really in its way. Nothing is refused
-   without a cause.
+4. A change that's refused changes nothing, retirements included, and names what's really in its
+   way. Nothing is refused without a cause.
 5. A change that's accepted does what was asked, and leaves the rest of history alone.
 6. Touching periods of the same pair become one.
 7. The possible owners for a span are everyone who had the label during it, and nobody else.
+8. Nobody has a label at or after its retirement.
+9. The free labels are exactly the stocked ones that the map would accept, and an issue fails for
+   want of a label only when none is free.
+10. A map that's saved and loaded again gives the same answers.
 
 ## Other rules
-- If several pairings are in the way, one is named. The label's earliest overlap comes first, then
-  the owner's, then the nearest earlier owner within the rest period, then the nearest later one.
-  A swap goes through all of those for the owner of its first label, and then for the other owner.
+- If several things are in the way, one is named. The label's retirement comes first, then its
+  earliest overlap, then the owner's, then the nearest earlier owner within the rest period, then
+  the nearest later one. A swap goes through all of those for the owner of its first label, and
+  then for the other owner.
+- A label that goes back to the owner who last had it needn't rest.
+- Owners don't rest. One may take a new label as they give up the old one.
 - A handover's new pairing doesn't inherit the old one's end. With no `end`, it's for good.
 - A release, a handover or a swap only ends the pairing that's in force at its time. Later pairings
   stay, and may be obstacles.
-- A pairing that any of them ends at its very start is removed, as if it had never been. A handover
+- A pairing that any change ends at its very start is removed, as if it had never been. A handover
   or a swap still waits out the rest period then.
+- A pairing that would run into its label's retirement is refused, and not cut short. So one with
+  no end is refused, however far off the retirement is.
+- A retired label keeps its place in the stock, and is still free for periods that end by then.
+- A replacement always comes from the stock, though the lost label needn't have.
 - A map has one rest period for all of its labels, which is fixed when it's made.
 - Labels and owners are compared exactly, so "Ann" and "ann" are two owners.
-- In `pairings()`, those that start at the same time are in no promised order.
+- In `pairings()`, those that start at the same time are in no promised order. `retirements()` has
+  no promised order at all.
