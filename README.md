@@ -38,6 +38,9 @@ A pairing includes its start and not its end. With no end, it goes on for good.
 | `release(label, at)` | Ends the pairing that the label has at that time. To withdraw a mistaken pairing, release it at its start. If it was joined to a later period of the same pair, **that goes too**, so `pair` that one again. |
 | `hand_over(label, to, at, end)` | Releases the label, and pairs it with a new owner **once it has rested**. `end` is optional. Returns the new start. |
 | `swap(one, other, at)` | Releases two labels, and gives each to the other's owner **once they have rested**. Each owner keeps the end that they had. Returns the new start. |
+| `retire(label, at)` | Takes any label out of use from that time, and ends the pairing that it has then, as a release does. It's refused as `:label_taken` if the label has a later one. Retiring again keeps the earlier time. Earlier history can still be entered. |
+| `reinstate(label)` | Lifts the label's retirement, if it has one. It brings back no pairing. |
+| `retired_at(label)` | Returns the time of the label's retirement, or none. |
 | `owner_at(label, time)`, `label_at(owner, time)` | Looks up either side, or returns none. |
 | `possible_owners(label, earliest, latest)` | Lists everyone who had the label in a span. It includes **both** bounds, and either may be `none`. Fails with `BackwardSpan` if they're reversed. |
 | `possible_labels(owner, earliest, latest)` | The same, from the other side. |
@@ -52,6 +55,7 @@ A change that's refused changes nothing, and fails with a `Refusal`. Print it fo
 | `:owner_taken(pairing)` | The owner has another label during the period. |
 | `:too_soon_after(pairing)` | The label would still be resting from an earlier owner. |
 | `:too_close_before(pairing)` | The label couldn't rest before a later owner. |
+| `:retired(label, at)` | Somebody would have the label at or after its retirement. This is named before any pairing. |
 | `:empty_period` | A new pairing wouldn't start before its end, as when an owner's time runs out during a swap's rest. |
 | `:not_held(label)` | Nobody has the label that was to be given up. |
 | `:same_owner(owner)` | A handover is to the label's own owner, or a swap is of a label with itself. |

@@ -20,6 +20,8 @@ Pairing<Label: Shown, Owner: Shown, Time: Shown> is Shown {
 pub type Refusal<Label, Owner, Time> =
   // The new pairing wouldn't start before its end.
   | empty_period
+  // The label is retired at this time, and somebody would have it then or later.
+  | retired(Label, Time)
   // Somebody has the label during the period, even if it's the same owner.
   | label_taken(Pairing<Label, Owner, Time>)
   // The owner has another label during the period.
@@ -47,7 +49,7 @@ pub fn Refusal.obstacle(self) -> read Pairing<Label, Owner, Time>? {
   match self {
     :label_taken(held) | :owner_taken(held) | :too_soon_after(held) | :too_close_before(held) =>
       held
-    :empty_period | :not_held(_) | :same_owner(_) | :out_of_time => none
+    :empty_period | :retired(_, _) | :not_held(_) | :same_owner(_) | :out_of_time => none
   }
 }
 
@@ -55,6 +57,7 @@ Refusal<Label: Shown, Owner: Shown, Time: Shown> is Shown {
   fn text(self) -> Text {
     match self {
       :empty_period => "the pairing wouldn't start before its end"
+      :retired(label, at) => "{label} is retired from {at}"
       :label_taken(held) => "the label is taken: {held}"
       :owner_taken(held) => "the owner has another label: {held}"
       :too_soon_after(held) => "the label would still be resting: {held}"

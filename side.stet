@@ -68,6 +68,22 @@ internal fn Side.stint_at(self, name: Name, tick: Int) -> read Stint<Partner>? {
   @during(name, Span { first: tick, last: tick }).first()
 }
 
+// Returns the earliest stint that starts after a tick.
+internal fn Side.first_after(self, name: Name, tick: Int) -> read Stint<Partner>? {
+  claim if result is some(stint) { @has_stint(name, stint) and tick < stint.span.first }
+
+  // Up to there, the name only has what's left of the stint that it had at that tick.
+  claim every partner: Partner, later: Int {
+    if tick < later and @has(name, partner, later) {
+      result is some(stint) and stint.span.first <= later
+        or @tail_from(name, tick) is some(tail) and tail.partner == partner and tail.span.has(later)
+    }
+  }
+
+  stints = @stints(name)
+  stints.get(stints.partition_point(stint => stint.span.first <= tick))
+}
+
 // Returns each partner once, in the order that they first appear in the span.
 internal fn Side.partners_during(self, name: Name, span: Span) -> List<Partner> {
   claim every partner in result {

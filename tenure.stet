@@ -27,6 +27,7 @@ pub type BackwardSpan = pairing.BackwardSpan
 pub type TenureMap<Label: Key + Copy + Owned, Owner: Key + Copy + Owned, Time: Timeline> {
   labels: Side<Label, Owner>,
   owners: Side<Owner, Label>,
+  retired: Map<Label, Time>,
   internal readonly rest_ticks: Int,
 } where rest_ticks >= 0
   // Both directions agree.
@@ -43,7 +44,12 @@ pub type TenureMap<Label: Key + Copy + Owned, Owner: Key + Copy + Owned, Time: T
   claim every owner: Owner, label: Label, other: Label, tick: Int {
     if @owners.has(owner, label, tick) and @owners.has(owner, other, tick) { label == other }
   }
+  // Nobody has a label at or after its retirement.
+  claim every label: Label, owner: Owner, tick: Int {
+    if @labels.has(label, owner, tick) and @retired.get(label) is some(at) { tick < at.tick() }
+  }
   claim every method { @rest_ticks == old @rest_ticks }
+  claim every method except [retire, reinstate] { identical(@retired, old @retired) }
 
 // The labels that a change is about to release, and when.
 data Release<Label> { labels: List<Label>, tick: Int }
@@ -58,8 +64,14 @@ pub fn TenureMap.new(rest: Time.Length) -> TenureMap<Label, Owner, Time> {
   require Time.ticks_in(rest) >= 0
   claim result.rest_ticks == Time.ticks_in(rest)
   claim every label: Label, owner: Owner, tick: Int { not result.pairs(label, owner, tick) }
+  claim every label: Label { result.retired_at(label) is none }
 
-  TenureMap { labels: Side.new(), owners: Side.new(), rest_ticks: Time.ticks_in(rest) }
+  TenureMap {
+    labels: Side.new(),
+    owners: Side.new(),
+    retired: Map(),
+    rest_ticks: Time.ticks_in(rest),
+  }
 }
 
 // Returns who had a label at a time.
@@ -343,6 +355,52 @@ pub fn TenureMap.swap(edit self, one: Label, other: Label, at: Time) -> Time
   start
 }
 
+// Takes a label out of use from a time on, and ends the pairing that it has then, as `release`
+// does. It's refused if the label has a later pairing. One that's retired twice keeps the earlier
+// time.
+pub fn TenureMap.retire(edit self, label: Label, at: Time) fails Refusal<Label, Owner, Time> {
+  claim if fails refusal {
+    identical(self, old self) and (old self).stops_retiring(refusal, label, at.tick())
+  }
+
+  claim if succeeds { @has_retired(old self, label, at) }
+  claim if succeeds {
+    every any_label: Label, any_owner: Owner, tick: Int {
+      spec is_given_up = any_label == label and (old self).keeps(label, any_owner, at.tick(), tick)
+      @pairs(any_label, any_owner, tick)
+        == ((old self).pairs(any_label, any_owner, tick) and not is_given_up)
+    }
+  }
+
+  if @labels.first_after(label, at.tick()) is some(stint) {
+    fail :label_taken(pairing_of(label, stint.partner, stint.span))
+  }
+
+  if @labels.tail_from(label, at.tick()) is some(tail) { @erase(label, tail.partner, tail.span) }
+  if not @is_retired(label, at.tick()) { @retired[label] = at }
+}
+
+// Lifts a label's retirement, if it has one. That brings back no pairing.
+pub fn TenureMap.reinstate(edit self, label: Label) {
+  claim @retired_at(label) is none
+  claim every other: Label {
+    other == label or identical(@retired_at(other), (old self).retired_at(other))
+  }
+
+  claim every any_label: Label, owner: Owner, tick: Int {
+    @pairs(any_label, owner, tick) == (old self).pairs(any_label, owner, tick)
+  }
+
+  @retired.swap_remove(label)
+}
+
+// Returns the time that a label is retired at, or none if it has no retirement.
+pub fn TenureMap.retired_at(self, label: Label) -> Time? { @retired.get(label) }
+
+fn TenureMap.is_retired(self, label: Label, tick: Int) -> Bool {
+  @retired_at(label) is some(at) and at.tick() <= tick
+}
+
 // Returns what a label's owner would give up by releasing it at a tick.
 fn TenureMap.tail_from(self, label: Label, first: Int) -> Stint<Owner>
     fails Refusal<Label, Owner, Time> {
@@ -365,8 +423,8 @@ fn TenureMap.rested_from(self, tick: Int) -> Time fails Refusal<Label, Owner, Ti
   Time.from_tick(rested) else fail :out_of_time
 }
 
-// Fails if a stored pairing is in the way of a new one. It overlooks those that the same change is
-// about to end, so that all of its checks can come before any edit.
+// Fails if a retirement or a stored pairing is in the way of a new one. It overlooks those that the
+// same change is about to end, so that all of its checks can come before any edit.
 fn TenureMap.check_room(self, label: Label, owner: Owner, span: Span, release: Release<Label>)
     fails Refusal<Label, Owner, Time> {
   proved require release.labels.is_empty() or release.tick + @rest_ticks <= span.first
@@ -379,6 +437,8 @@ fn TenureMap.check_room(self, label: Label, owner: Owner, span: Span, release: R
 
   claim if fails refusal { @names_first(refusal, request) }
   claim if succeeds { @has_room(request) }
+
+  if @retired_at(label) is some(at) and at.tick() <= span.last { fail :retired(label, at) }
 
   same_label = @labels.during(label, span)
   if same_label.first_where(stint => not release.ends(label, stint.span)) is some(stint) {
@@ -532,8 +592,14 @@ spec fn TenureMap.blocks(
     and not (request.released.has(label) and @keeps(label, owner, request.at, tick))
 }
 
+// Whether a request stops short of its label's retirement.
+spec fn TenureMap.ends_in_time(self, request: Request<Label, Owner>) -> Bool {
+  not (@retired_at(request.label) is some(at) and at.tick() <= request.last)
+}
+
 spec fn TenureMap.has_room(self, request: Request<Label, Owner>) -> Bool {
-  every label: Label, owner: Owner, tick: Int { not @blocks(request, label, owner, tick) }
+  @ends_in_time(request)
+    and every label: Label, owner: Owner, tick: Int { not @blocks(request, label, owner, tick) }
 }
 
 // Whether the map has a pairing for exactly its period: all of it, and not a tick more either way.
@@ -554,6 +620,8 @@ pub spec fn TenureMap.is_cause(
 ) -> Bool {
   match refusal {
     :empty_period => last < first
+    :retired(named, at) =>
+      named == label and identical(@retired_at(label), some(at)) and at.tick() <= last
     :label_taken(held) => @holds(held) and held.label == label and overlaps(held, first, last)
     :owner_taken(held) => @holds(held) and held.owner == owner and overlaps(held, first, last)
     :too_soon_after(held) => @holds(held)
@@ -599,20 +667,53 @@ pub spec fn TenureMap.stops_swap(
     and not blames(refusal, [given], at.tick())
 }
 
-// Whether a refusal's obstacle, if it has one, is the first of all that block a request. The order
-// is the label's overlaps and then the owner's, earliest first, and then the earlier owners and the
-// later ones that are within the rest period, nearest first.
+// Whether a refusal names the earliest of a label's pairings that start after a tick.
+pub spec fn TenureMap.stops_retiring(
+  self,
+  refusal: Refusal<Label, Owner, Time>,
+  label: Label,
+  at: Int,
+) -> Bool {
+  :label_taken(held) = refusal else return false
+  @holds(held)
+    and held.label == label
+    and at < held.start.tick()
+    and every owner: Owner, tick: Int {
+      if at < tick < held.start.tick() and @pairs(label, owner, tick) {
+        @keeps(label, owner, at, tick)
+      }
+    }
+}
+
+// Whether the map has the retirements that it had before, but for a label's. That one is at a time,
+// unless it was earlier already.
+pub spec fn TenureMap.has_retired(
+  self,
+  before: TenureMap<Label, Owner, Time>,
+  label: Label,
+  at: Time,
+) -> Bool {
+  earliest = min(at.tick(), before.retired_at(label)?.tick() else at.tick())
+  @retired_at(label)?.tick() == earliest and every other: Label {
+    other == label or identical(@retired_at(other), before.retired_at(other))
+  }
+}
+
+// Whether a refusal's retirement or obstacle, if it has one, is the first of all that block a
+// request. The order is the label's retirement, its overlaps and then the owner's, earliest first,
+// and then the earlier owners and the later ones that are within the rest period, nearest first.
 pub spec fn TenureMap.names_first(
   self,
   refusal: Refusal<Label, Owner, Time>,
   request: Request<Label, Owner>,
 ) -> Bool {
   opaque
+  is_true = @is_cause(refusal, request.label, request.owner, request.first, request.last)
+  if refusal is :retired(_, _) { return is_true }
   refusal.obstacle() is none
-    or @is_cause(refusal, request.label, request.owner, request.first, request.last)
-      and every label: Label, owner: Owner, tick: Int {
-        not (@blocks(request, label, owner, tick) and passes_over(refusal, request, label, tick))
-      }
+    or is_true and @ends_in_time(request) and every label: Label, owner: Owner, tick: Int {
+      not (@blocks(request, label, owner, tick) and passes_over(refusal, request, label, tick))
+    }
 }
 
 // Whether an obstacle with this label, at this tick, should be named before the refusal's own.
@@ -628,7 +729,7 @@ spec fn passes_over<Label: Equal, Owner, Time: Timeline>(
     :owner_taken(held) => is_overlap and (label == request.label or tick < held.start.tick())
     :too_soon_after(held) => last_tick(held.end) < tick <= request.last
     :too_close_before(held) => tick < held.start.tick()
-    :empty_period | :not_held(_) | :same_owner(_) | :out_of_time => false
+    :empty_period | :retired(_, _) | :not_held(_) | :same_owner(_) | :out_of_time => false
   }
 }
 

@@ -284,3 +284,72 @@ test "if both halves of a swap are blocked, it names what blocks the first label
   expect badges.swap(8, 7, at: 10) fails :too_close_before(obstacle)
     and obstacle == held(7, "Ann", 23)
 }
+
+test "nobody is given a label at or after its retirement, until it's reinstated" {
+  var badges = Badges.new(rest: 7)
+  badges.pair(1, "Ann", 0)
+  badges.pair(2, "Bob", 0)
+  badges.retire(1, at: 50)
+  expect badges.owner_at(1, 49) == "Ann" and badges.owner_at(1, 50) is none
+
+  before = copy badges
+  expect badges.pair(1, "Ann", 50) fails :retired(1, 50)
+  expect badges.swap(1, 2, at: 20) fails :retired(1, 50)
+  expect badges.hand_over(1, "Cy", at: 20) fails :retired(1, 50)
+  expect badges == before
+  expect badges.hand_over(1, "Cy", at: 20, end: 50) == 27
+
+  badges.reinstate(1)
+  expect badges.label_history(1) == [held(1, "Ann", 0, 20), held(1, "Cy", 27, 50)]
+  expect badges.pair(1, "Di", 56) fails :too_soon_after(obstacle)
+    and obstacle == held(1, "Cy", 27, 50)
+  badges.pair(1, "Di", 57)
+}
+
+test "a later pairing stops a retirement, and of two retirements the earlier stays" {
+  var badges = Badges.new(rest: 7)
+  badges.pair(1, "Ann", 0, 20)
+  badges.pair(1, "Bob", 40, 60)
+  badges.pair(1, "Cy", 70)
+  expect badges.retire(1, at: 10) fails :label_taken(obstacle)
+    and obstacle == held(1, "Bob", 40, 60)
+  expect badges.owner_at(1, 15) == "Ann" and badges.retired_at(1) is none
+
+  badges.retire(1, at: 70)
+  expect badges.owner_history("Cy") == []
+  badges.retire(1, at: 90)
+  expect badges.retired_at(1) == 70
+  badges.retire(1, at: 50)
+  expect badges.retired_at(1) == 50
+  expect badges.pairings() == [held(1, "Ann", 0, 20), held(1, "Bob", 40, 50)]
+}
+
+test "a retirement is named after an empty period, and before an overlap" {
+  var badges = Badges.new(rest: 0)
+  badges.pair(7, "Ann", 0, 20)
+  badges.retire(7, at: 30)
+  expect badges.pair(7, "Bob", 40, 40) fails :empty_period
+  expect badges.pair(7, "Bob", 10, 31) fails refusal and "{refusal}" == "7 is retired from 30"
+  expect badges.pair(7, "Bob", 10, 30) fails :label_taken(_)
+  badges.pair(7, "Bob", 20, 30)
+}
+
+test "a swap names what blocks its first label's owner, be it a pairing or a retirement" {
+  var badges = Badges.new(rest: 5)
+  badges.pair(7, "Ann", 0, 22)
+  badges.pair(8, "Bob", 0, 23)
+  badges.pair(8, "Bob", 24)
+  badges.retire(7, at: 22)
+  expect badges.swap(7, 8, at: 10) fails :too_close_before(obstacle)
+    and obstacle == held(8, "Bob", 24)
+  expect badges.swap(8, 7, at: 10) fails :retired(7, 22)
+}
+
+test "a label can be retired at either end of Int's range" {
+  at = each(Int.min_value(), Int.max_value())
+  var badges = Badges.new(rest: 3)
+  badges.pair(7, "Ann", Int.min_value())
+  badges.retire(7, at)
+  expect badges.owner_at(7, at) is none
+  expect badges.pair(7, "Ann", at) fails :retired(7, time) and time == at
+}

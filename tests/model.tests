@@ -15,12 +15,14 @@ type Step =
   | release(Tag, Day)
   | hand_over(Tag, Bird, Day, Day?)
   | swap(Tag, Tag, Day)
+  | retire(Tag, Day)
+  | reinstate(Tag)
 
 // The diary stops here. No step can change anything this late, even after the longest rest.
 const horizon = 16
 
 data Line { tag: Tag, bird: Bird, day: Int }
-data Diary { rest: Int, lines: List<Line> = [] }
+data Diary { rest: Int, lines: List<Line> = [], retired: Map<Tag, Int> = Map() }
 
 fn Diary.bird_on(self, tag: Tag, day: Int) -> Bird? {
   @lines.first_where(line => line.tag == tag and line.day == day)?.bird
@@ -35,7 +37,12 @@ fn Diary.clash(self, a: Line, b: Line) -> Bool {
     or a.tag == b.tag and a.bird != b.bird and (a.day - b.day).abs() <= @rest
 }
 
+fn Diary.is_retired(self, tag: Tag, day: Int) -> Bool {
+  @retired.get(tag) is some(from) and from <= day
+}
+
 fn Diary.obeys_rules(self) -> Bool {
+  if @lines.any(line => @is_retired(line.tag, line.day)) { return false }
   every j in 0..@lines.size {
     every i in 0..j { not @clash(@lines[i], @lines[j]) }
   }
@@ -59,6 +66,11 @@ fn Diary.strike(edit self, tag: Tag, from: Int) -> (Bird, Int)? {
   (bird, day)
 }
 
+fn Diary.retire(edit self, tag: Tag, day: Int) {
+  _ = @strike(tag, day)
+  if not @is_retired(tag, day) { @retired[tag] = day }
+}
+
 // Returns none if the step should be refused.
 fn Diary.after(self, step: Step) -> Diary? {
   var next = copy self
@@ -74,6 +86,14 @@ fn Diary.after(self, step: Step) -> Diary? {
       (other_bird, other_end) = try next.strike(other, day)
       next.write(other, bird, day + @rest, end)
         and next.write(one, other_bird, day + @rest, other_end)
+    }
+    :retire(tag, day) => {
+      next.retire(tag, day)
+      true
+    }
+    :reinstate(tag) => {
+      next.retired.swap_remove(tag)
+      true
     }
   }
 
@@ -99,6 +119,7 @@ fn Diary.run_of(self, line: Line) -> Pairing<Tag, Bird, Int> {
 // Returns why a pairing can't be written beside the lines that are kept, in NOTES.md's order.
 fn Diary.reason_against(self, kept: [Line], tag: Tag, bird: Bird, start: Int, end: Int) -> Reason? {
   if end <= start { return :empty_period }
+  if @is_retired(tag, end - 1) { return :retired(tag, @retired[tag]) }
   clashes = kept
     .filter(line => any day in start..end { @clash(line, Line { tag, bird, day }) })
     .sorted_by(line => line.day)
@@ -112,6 +133,10 @@ fn Diary.reason_against(self, kept: [Line], tag: Tag, bird: Bird, start: Int, en
   } else {
     :too_close_before(@run_of(try clashes.first()))
   }
+}
+
+fn Diary.reason_not_to_retire(self, tag: Tag, day: Int) -> Reason? {
+  :label_taken(try @runs().first_where(run => run.label == tag and run.start > day))
 }
 
 // Returns the reason that a refused step should be given.
@@ -133,6 +158,8 @@ fn Diary.reason_for(self, step: Step) -> Reason? {
       @reason_against(kept.lines, other, bird, day + @rest, end)
         else @reason_against(kept.lines, one, other_bird, day + @rest, other_end)
     }
+    :retire(tag, day) => @reason_not_to_retire(tag, day)
+    :reinstate(_) => none
   }
 }
 
@@ -142,6 +169,8 @@ fn apply(edit tags: Tags, step: Step) {
     :release(tag, day) => tags.release(tag, day)
     :hand_over(tag, to, day, end) => _ = tags.hand_over(tag, to, day, end)
     :swap(one, other, day) => _ = tags.swap(one, other, day)
+    :retire(tag, day) => tags.retire(tag, day)
+    :reinstate(tag) => tags.reinstate(tag)
   }
 }
 
@@ -158,6 +187,7 @@ fn expect_same_step(edit tags: Tags, edit diary: Diary, step: Step) {
   runs = diary.runs()
   for tag in Tag.all {
     expect tags.label_history(tag) == runs.filter(run => run.label == tag)
+    expect tags.retired_at(tag) == diary.retired.get(tag)
   }
 
   for bird in Bird.all {
