@@ -41,11 +41,18 @@ A pairing includes its start and not its end. With no end, it goes on for good.
 | `retire(label, at)` | Takes any label out of use from that time, and ends the pairing that it has then, as a release does. It's refused as `:label_taken` if the label has a later one. Retiring again keeps the earlier time. Earlier history can still be entered. |
 | `reinstate(label)` | Lifts the label's retirement, if it has one. It brings back no pairing. |
 | `retired_at(label)` | Returns the time of the label's retirement, or none. |
+| `add_to_stock(label)`, `stock()` | Adds a label to the end of the stock, unless it's there already, or lists the stock. Labels outside it can still be paired by hand. |
+| `free_labels(owner, start, end)` | Lists the stocked labels that `pair` would accept, in the order below. `end` is optional. It's refused if the period is empty, or as `:owner_taken` if the owner has a label during it. |
 | `owner_at(label, time)`, `label_at(owner, time)` | Looks up either side, or returns none. |
 | `possible_owners(label, earliest, latest)` | Lists everyone who had the label in a span. It includes **both** bounds, and either may be `none`. Fails with `BackwardSpan` if they're reversed. |
 | `possible_labels(owner, earliest, latest)` | The same, from the other side. |
 | `label_history(label)`, `owner_history(owner)` | Lists each `Pairing { label, owner, start, end }`, oldest first. |
 | `pairings()` | Lists them all, oldest first. To save a map, write these as JSON, and to load it, `pair` each in a new map with the same rest, which you have to keep yourself. If people edit the file, read it with `json.decode_strict`, or a misspelled `end` means for good. |
+
+Free labels are ordered by each one's last pairing before the start, and ties go by the stock's order.
+1. Those where it was this owner's, latest end first, so a returning owner gets their own back.
+2. Those with no such pairing.
+3. The others, earliest end first, so old records are least likely to be misread.
 
 A change that's refused changes nothing, and fails with a `Refusal`. Print it for a message, or match on it. The first four cases hold the pairing that's in the way, which `obstacle()` also returns.
 

@@ -68,6 +68,19 @@ internal fn Side.stint_at(self, name: Name, tick: Int) -> read Stint<Partner>? {
   @during(name, Span { first: tick, last: tick }).first()
 }
 
+// Returns the latest stint that starts at or before a tick.
+internal fn Side.last_started_by(self, name: Name, tick: Int) -> read Stint<Partner>? {
+  claim if result is some(stint) { @has_stint(name, stint) and stint.span.first <= tick }
+  claim every partner: Partner, earlier: Int {
+    if earlier <= tick and @has(name, partner, earlier) {
+      result is some(stint) and earlier <= stint.span.last
+    }
+  }
+
+  stints = @stints(name)
+  stints[..stints.partition_point(stint => stint.span.first <= tick)].last()
+}
+
 // Returns the earliest stint that starts after a tick.
 internal fn Side.first_after(self, name: Name, tick: Int) -> read Stint<Partner>? {
   claim if result is some(stint) { @has_stint(name, stint) and tick < stint.span.first }

@@ -7,7 +7,7 @@ pub module
 
 must only panic explicitly
 
-part proofs/tenure
+part stock, proofs/tenure
 
 import ./history { Stint }
 import ./pairing {
@@ -27,6 +27,7 @@ pub type BackwardSpan = pairing.BackwardSpan
 pub type TenureMap<Label: Key + Copy + Owned, Owner: Key + Copy + Owned, Time: Timeline> {
   labels: Side<Label, Owner>,
   owners: Side<Owner, Label>,
+  stocked: Set<Label>,
   retired: Map<Label, Time>,
   internal readonly rest_ticks: Int,
 } where rest_ticks >= 0
@@ -49,6 +50,7 @@ pub type TenureMap<Label: Key + Copy + Owned, Owner: Key + Copy + Owned, Time: T
     if @labels.has(label, owner, tick) and @retired.get(label) is some(at) { tick < at.tick() }
   }
   claim every method { @rest_ticks == old @rest_ticks }
+  claim every method except [add_to_stock] { identical(@stocked, old @stocked) }
   claim every method except [retire, reinstate] { identical(@retired, old @retired) }
 
 // The labels that a change is about to release, and when.
@@ -64,11 +66,12 @@ pub fn TenureMap.new(rest: Time.Length) -> TenureMap<Label, Owner, Time> {
   require Time.ticks_in(rest) >= 0
   claim result.rest_ticks == Time.ticks_in(rest)
   claim every label: Label, owner: Owner, tick: Int { not result.pairs(label, owner, tick) }
-  claim every label: Label { result.retired_at(label) is none }
+  claim result.stock().is_empty() and every label: Label { result.retired_at(label) is none }
 
   TenureMap {
     labels: Side.new(),
     owners: Side.new(),
+    stocked: Set(),
     retired: Map(),
     rest_ticks: Time.ticks_in(rest),
   }

@@ -17,12 +17,19 @@ type Step =
   | swap(Tag, Tag, Day)
   | retire(Tag, Day)
   | reinstate(Tag)
+  | add_to_stock(Tag)
 
 // The diary stops here. No step can change anything this late, even after the longest rest.
 const horizon = 16
 
 data Line { tag: Tag, bird: Bird, day: Int }
-data Diary { rest: Int, lines: List<Line> = [], retired: Map<Tag, Int> = Map() }
+
+data Diary {
+  rest: Int,
+  lines: List<Line> = [],
+  stock: List<Tag> = [],
+  retired: Map<Tag, Int> = Map(),
+}
 
 fn Diary.bird_on(self, tag: Tag, day: Int) -> Bird? {
   @lines.first_where(line => line.tag == tag and line.day == day)?.bird
@@ -95,6 +102,10 @@ fn Diary.after(self, step: Step) -> Diary? {
       next.retired.swap_remove(tag)
       true
     }
+    :add_to_stock(tag) => {
+      next.stock.push_unique(tag)
+      true
+    }
   }
 
   if is_done and next.obeys_rules() { next } else { none }
@@ -114,6 +125,32 @@ fn Diary.runs(self) -> List<Pairing<Tag, Bird, Int>> {
 fn Diary.run_of(self, line: Line) -> Pairing<Tag, Bird, Int> {
   @runs().last_where(run => run.label == line.tag and run.start <= line.day)
     else panic("each line is in a run")
+}
+
+// Tries each stocked tag, and deals those that are accepted into the three groups.
+fn Diary.free_tags(self, bird: Bird, start: Int, end: Int?) -> List<Tag> {
+  free = @stock.filter(tag => {
+    var next = copy self
+    next.write(tag, bird, start, end) and next.obeys_rules()
+  })
+
+  var own = List<Line>(), unused = List<Tag>(), others = List<Line>()
+  for tag in free {
+    match @lines.filter(line => line.tag == tag and line.day < start).max_by(line => line.day) {
+      none => unused.push(tag)
+      some(line) => if line.bird == bird { own.push(line) } else { others.push(line) }
+    }
+  }
+
+  own.sorted_by(line => -line.day).map(line => line.tag)
+    + unused
+    + others.sorted_by(line => line.day).map(line => line.tag)
+}
+
+fn Diary.reason_not_to_list(self, bird: Bird, start: Int, end: Int) -> Reason? {
+  if end <= start { return :empty_period }
+  lines = @lines.filter(line => line.bird == bird and start <= line.day < end)
+  :owner_taken(@run_of(try lines.min_by(line => line.day)))
 }
 
 // Returns why a pairing can't be written beside the lines that are kept, in NOTES.md's order.
@@ -159,7 +196,7 @@ fn Diary.reason_for(self, step: Step) -> Reason? {
         else @reason_against(kept.lines, one, other_bird, day + @rest, other_end)
     }
     :retire(tag, day) => @reason_not_to_retire(tag, day)
-    :reinstate(_) => none
+    :reinstate(_) | :add_to_stock(_) => none
   }
 }
 
@@ -171,6 +208,7 @@ fn apply(edit tags: Tags, step: Step) {
     :swap(one, other, day) => _ = tags.swap(one, other, day)
     :retire(tag, day) => tags.retire(tag, day)
     :reinstate(tag) => tags.reinstate(tag)
+    :add_to_stock(tag) => tags.add_to_stock(tag)
   }
 }
 
@@ -184,6 +222,7 @@ fn expect_same_step(edit tags: Tags, edit diary: Diary, step: Step) {
       and if refusal.obstacle() is some(obstacle) { diary.runs().has(obstacle) } else { true }
   }
 
+  expect tags.stock() == diary.stock
   runs = diary.runs()
   for tag in Tag.all {
     expect tags.label_history(tag) == runs.filter(run => run.label == tag)
@@ -220,6 +259,24 @@ test "after any steps, every lookup agrees with the diary" (
       expect tags.possible_labels(bird, first, last) == tags_seen
     }
   }
+}
+
+fn expect_same_free_tags(tags: Tags, diary: Diary, bird: Bird, start: Day, end: Day?) {
+  if diary.reason_not_to_list(bird, start, end else horizon) is some(reason) {
+    expect tags.free_labels(bird, start, end) fails refusal and refusal == reason
+  } else {
+    expect tags.free_labels(bird, start, end) == diary.free_tags(bird, start, end)
+  }
+}
+
+test "after any steps, the free tags are the diary's" (
+  rest: Rest,
+  steps: List<Step>,
+  bird: Bird,
+  end: Day?,
+) {
+  (tags, diary) = play(rest, steps + [:add_to_stock(:blue), :add_to_stock(:red)])
+  for start in 0..=11 { expect_same_free_tags(tags, diary, bird, start, end) }
 }
 
 test "a map's pairings rebuild it, even in reverse" (rest: Rest, steps: List<Step>) {

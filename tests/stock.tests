@@ -1,0 +1,85 @@
+// Lists and issues the labels in a stock, as an importer would.
+
+import tenure { Pairing, TenureMap }
+
+type Badges = TenureMap<Int, Text, Int>
+
+fn held(label: Int, owner: Str, start: Int, end: Int? = none) -> Pairing<Int, Text, Int> {
+  Pairing { label, owner, start, end }
+}
+
+fn stocked(labels: [Int], pairings: [Pairing<Int, Text, Int>] = [], rest: Int = 7) -> Badges {
+  var badges = Badges.new(rest)
+  for label in labels { badges.add_to_stock(label) }
+  for each in pairings { badges.pair(each.label, each.owner, each.start, each.end) }
+  badges
+}
+
+fn front_desk() -> Badges {
+  stocked(
+    [5, 3, 1, 2, 4, 3],
+    [held(1, "Ann", 0, 10), held(2, "Bob", 0, 20), held(3, "Cy", 0, 10), held(4, "Di", 0, 28)],
+  )
+}
+
+test "the stock keeps its order, and adding a label again changes nothing" {
+  expect front_desk().stock() == [5, 3, 1, 2, 4]
+}
+
+test "an owner's own labels come first, then unused ones, then the longest rested" {
+  badges = front_desk()
+  expect badges.free_labels("Eve", 30) == [5, 3, 1, 2]
+  expect badges.free_labels("Di", 30) == [4, 5, 3, 1, 2]
+  expect badges.free_labels("Bob", 30) == [2, 5, 3, 1]
+}
+
+test "an owner's latest label comes first, unless somebody else has had it since" {
+  first = each(0, Int.min_value())
+  badges = stocked(
+    [1, 2, 3, 4],
+    [
+      held(2, "Ann", first, first + 1),
+      held(3, "Ann", 5, 10),
+      held(1, "Ann", 10, 15),
+      held(1, "Bob", 30, 35),
+    ],
+  )
+
+  expect badges.free_labels("Ann", 50) == [3, 2, 4, 1]
+}
+
+test "a free label has time to rest before its next owner" {
+  var badges = front_desk()
+  badges.pair(5, "Fay", 45)
+  expect badges.free_labels("Eve", 30, 38) == [5, 3, 1, 2]
+  expect badges.free_labels("Eve", 30, 39) == [3, 1, 2]
+}
+
+test "a retired label is free only until its retirement, and keeps its place in the stock" {
+  var badges = stocked([1, 2])
+  badges.retire(1, at: 60)
+  expect badges.free_labels("Eve", 30, 60) == [1, 2]
+  expect badges.free_labels("Eve", 30, each(61, none)) == [2]
+  badges.reinstate(1)
+  expect badges.free_labels("Eve", 30) == [1, 2]
+}
+
+test "the list is refused for an empty period, or with the owner's earliest pairing in it" {
+  badges = stocked([], [held(9, "Ann", 20, 30), held(8, "Ann", 10, 20)])
+  expect badges.free_labels("Ann", 15, each(15, 14)) fails :empty_period
+  expect badges.free_labels("Ann", 0) fails :owner_taken(obstacle)
+    and obstacle == held(8, "Ann", 10, 20)
+  expect badges.free_labels("Ann", 0, 10) == []
+}
+
+test "the longest rest is still exact for a free label" {
+  last = Int.max_value()
+  badges = stocked(
+    [1, 2, 3],
+    [held(1, "Ann", Int.min_value(), -5), held(2, "Bob", 0, 5), held(3, "Cy", last)],
+    rest: last,
+  )
+
+  expect badges.free_labels("Eve", last - 6, last - 1) == []
+  expect badges.free_labels("Eve", last - 5, last - 1) == [1]
+}
