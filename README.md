@@ -43,6 +43,7 @@ A pairing includes its start and not its end. With no end, it goes on for good.
 | `retired_at(label)` | Returns the time of the label's retirement, or none. |
 | `add_to_stock(label)`, `stock()` | Adds a label to the end of the stock, unless it's there already, or lists the stock. Labels outside it can still be paired by hand. |
 | `free_labels(owner, start, end)` | Lists the stocked labels that `pair` would accept, in the order below. `end` is optional. It's refused if the period is empty, or as `:owner_taken` if the owner has a label during it. |
+| `issue(owner, start, end)` | Pairs the owner with the first free label, and returns it. It's refused as the list is, or as `:none_free`. |
 | `owner_at(label, time)`, `label_at(owner, time)` | Looks up either side, or returns none. |
 | `possible_owners(label, earliest, latest)` | Lists everyone who had the label in a span. It includes **both** bounds, and either may be `none`. Fails with `BackwardSpan` if they're reversed. |
 | `possible_labels(owner, earliest, latest)` | The same, from the other side. |
@@ -67,6 +68,7 @@ A change that's refused changes nothing, and fails with a `Refusal`. Print it fo
 | `:not_held(label)` | Nobody has the label that was to be given up. |
 | `:same_owner(owner)` | A handover is to the label's own owner, or a swap is of a label with itself. |
 | `:out_of_time` | The rest would run past the last time that there is, such as the year 9999. |
+| `:none_free(start)` | No stocked label is free. `start` is the earliest later one at which an issue with the same owner and end would succeed, or none if there's no such start. |
 
 ## Types and costs
 Labels and owners can be of any type that could be a Map's key. Times can be `Date`s, with the rest in days, `Moment`s, with a Duration such as `90m`, or `Int`s. For a kind of your own, implement `Timeline`, as tests/times.tests does.

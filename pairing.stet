@@ -36,6 +36,9 @@ pub type Refusal<Label, Owner, Time> =
   | same_owner(Owner)
   // The rest period would run past the last time that there is, such as the year 9999.
   | out_of_time
+  // No stocked label is free. This is the earliest later start that would get one for the same
+  // owner and end, if any would.
+  | none_free(Time?)
 
 // Returns the stored pairing that's in the way, if that's why the change was refused.
 pub fn Refusal.obstacle(self) -> read Pairing<Label, Owner, Time>? {
@@ -49,7 +52,8 @@ pub fn Refusal.obstacle(self) -> read Pairing<Label, Owner, Time>? {
   match self {
     :label_taken(held) | :owner_taken(held) | :too_soon_after(held) | :too_close_before(held) =>
       held
-    :empty_period | :retired(_, _) | :not_held(_) | :same_owner(_) | :out_of_time => none
+    :empty_period | :retired(_, _) | :not_held(_) | :same_owner(_) | :out_of_time | :none_free(_) =>
+      none
   }
 }
 
@@ -65,6 +69,8 @@ Refusal<Label: Shown, Owner: Shown, Time: Shown> is Shown {
       :not_held(label) => "nobody has {label} at that time"
       :same_owner(owner) => "{owner} already has the label"
       :out_of_time => "the rest period would run past the last time that there is"
+      :none_free(some(start)) => "no label is free until {start}"
+      :none_free(none) => "no label is free, even with a later start"
     }
   }
 }

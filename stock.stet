@@ -32,11 +32,33 @@ pub fn TenureMap.free_labels(self, owner: Owner, start: Time, end: Time? = none)
   @free_during(owner, span)
 }
 
+// Pairs an owner with the first of `free_labels`, and returns it. It's refused as that list is, or
+// as `:none_free` if the list is empty.
+pub fn TenureMap.issue(edit self, owner: Owner, start: Time, end: Time? = none) -> Label
+    fails Refusal<Label, Owner, Time> {
+  span = span_until(start.tick(), end) else fail :empty_period
+  @check_owner(owner, span)
+  label = @first_free(owner, span)
+  @record(label, owner, span)
+  label
+}
+
 // Fails if an owner has a label during a span.
 fn TenureMap.check_owner(self, owner: Owner, span: Span) fails Refusal<Label, Owner, Time> {
   if @owners.during(owner, span).first() is some(stint) {
     fail :owner_taken(pairing_of(stint.partner, owner, stint.span))
   }
+}
+
+// Returns the label to issue, or fails with the earliest start that would get one.
+fn TenureMap.first_free(self, owner: Owner, span: Span) -> Label fails Refusal<Label, Owner, Time> {
+  @free_during(owner, span).first() else fail :none_free(@earliest_start(owner, span.last))
+}
+
+// Returns the first time from which any stocked label is free for an owner through `last`. There's
+// none if every rest would run past the last time that there is.
+fn TenureMap.earliest_start(self, owner: Owner, last: Int) -> Time? {
+  Time.from_tick(try @stock().filter_map(label => @free_from(label, owner, last)).min())
 }
 
 // Returns the free labels in order, without asking whether the owner already has one.

@@ -635,7 +635,7 @@ pub spec fn TenureMap.is_cause(
       and held.label == label
       and held.owner != owner
       and last < held.start.tick() <= last + @rest_ticks
-    :not_held(_) | :same_owner(_) | :out_of_time => false
+    :not_held(_) | :same_owner(_) | :out_of_time | :none_free(_) => false
   }
 }
 
@@ -732,7 +732,8 @@ spec fn passes_over<Label: Equal, Owner, Time: Timeline>(
     :owner_taken(held) => is_overlap and (label == request.label or tick < held.start.tick())
     :too_soon_after(held) => last_tick(held.end) < tick <= request.last
     :too_close_before(held) => tick < held.start.tick()
-    :empty_period | :retired(_, _) | :not_held(_) | :same_owner(_) | :out_of_time => false
+    :empty_period | :retired(_, _) | :not_held(_) | :same_owner(_) | :out_of_time | :none_free(_) =>
+      false
   }
 }
 

@@ -18,6 +18,7 @@ type Step =
   | retire(Tag, Day)
   | reinstate(Tag)
   | add_to_stock(Tag)
+  | issue(Bird, Day, Day?)
 
 // The diary stops here. No step can change anything this late, even after the longest rest.
 const horizon = 16
@@ -78,6 +79,12 @@ fn Diary.retire(edit self, tag: Tag, day: Int) {
   if not @is_retired(tag, day) { @retired[tag] = day }
 }
 
+// Returns false if no tag is free.
+fn Diary.issue(edit self, bird: Bird, start: Int, end: Int?) -> Bool {
+  tag = @free_tags(bird, start, end).first() else return false
+  @write(tag, bird, start, end)
+}
+
 // Returns none if the step should be refused.
 fn Diary.after(self, step: Step) -> Diary? {
   var next = copy self
@@ -106,6 +113,7 @@ fn Diary.after(self, step: Step) -> Diary? {
       next.stock.push_unique(tag)
       true
     }
+    :issue(bird, start, end) => next.issue(bird, start, end)
   }
 
   if is_done and next.obeys_rules() { next } else { none }
@@ -153,6 +161,15 @@ fn Diary.reason_not_to_list(self, bird: Bird, start: Int, end: Int) -> Reason? {
   :owner_taken(@run_of(try lines.min_by(line => line.day)))
 }
 
+fn Diary.reason_not_to_issue(self, bird: Bird, start: Int, end: Int) -> Reason {
+  if @reason_not_to_list(bird, start, end) is some(reason) { return reason }
+  for later in start + 1..end {
+    if not @free_tags(bird, later, end).is_empty() { return :none_free(later) }
+  }
+
+  :none_free(none)
+}
+
 // Returns why a pairing can't be written beside the lines that are kept, in NOTES.md's order.
 fn Diary.reason_against(self, kept: [Line], tag: Tag, bird: Bird, start: Int, end: Int) -> Reason? {
   if end <= start { return :empty_period }
@@ -197,6 +214,7 @@ fn Diary.reason_for(self, step: Step) -> Reason? {
     }
     :retire(tag, day) => @reason_not_to_retire(tag, day)
     :reinstate(_) | :add_to_stock(_) => none
+    :issue(bird, start, end) => @reason_not_to_issue(bird, start, end else horizon)
   }
 }
 
@@ -209,6 +227,10 @@ fn apply(edit tags: Tags, step: Step) {
     :retire(tag, day) => tags.retire(tag, day)
     :reinstate(tag) => tags.reinstate(tag)
     :add_to_stock(tag) => tags.add_to_stock(tag)
+    :issue(bird, start, end) => {
+      tag = tags.issue(bird, start, end)
+      expect tags.label_at(bird, start) == tag
+    }
   }
 }
 
@@ -318,5 +340,33 @@ test "every possible handover and swap agrees with the diary" {
   for step in steps {
     var changed_tags = copy tags, changed_diary = copy diary
     expect_same_step(edit changed_tags, edit changed_diary, step)
+  }
+}
+
+// Random steps seldom fill a stock and then use most of it, so this starts from a map that has.
+fn busy_stock(rest: Rest) -> (Tags, Diary) {
+  play(rest, [
+    :add_to_stock(:blue),
+    :add_to_stock(:red),
+    :add_to_stock(:green),
+    :pair(:red, :kite, 0, 2),
+    :pair(:red, :owl, 9, 11),
+    :pair(:green, :owl, 0, 2),
+    :pair(:green, :kite, 4, 6),
+    :pair(:blue, :tern, 1, 4),
+    :retire(:blue, 10),
+  ])
+}
+
+test "every possible issue agrees with the diary" {
+  (tags, diary) = busy_stock(each(0, 1, 2))
+  bird = each(Bird.all)
+  start: Day = each(0..=11)
+  var ends: List<Day?> = [none]
+  for end in start..=11 { ends.push(end) }
+  for end in ends {
+    expect_same_free_tags(tags, diary, bird, start, end)
+    var changed_tags = copy tags, changed_diary = copy diary
+    expect_same_step(edit changed_tags, edit changed_diary, :issue(bird, start, end))
   }
 }

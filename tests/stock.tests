@@ -83,3 +83,51 @@ test "the longest rest is still exact for a free label" {
   expect badges.free_labels("Eve", last - 6, last - 1) == []
   expect badges.free_labels("Eve", last - 5, last - 1) == [1]
 }
+
+test "an issue takes the first free label" {
+  var badges = front_desk()
+  expect badges.issue("Eve", 30) == 5
+  expect badges.issue("Gus", 30) == 3
+  expect badges.owner_history("Eve") == [held(5, "Eve", 30)]
+  expect badges.owner_history("Gus") == [held(3, "Gus", 30)]
+}
+
+test "an issue is refused as the list is, and joins a pairing that it touches" {
+  var badges = front_desk()
+  badges.pair(5, "Fay", 45)
+  expect badges.issue("Fay", 30, 30) fails :empty_period
+  expect badges.issue("Fay", 30) fails :owner_taken(obstacle) and obstacle == held(5, "Fay", 45)
+  expect badges.issue("Fay", 30, 45) == 5
+  expect badges.owner_history("Fay") == [held(5, "Fay", 30)]
+}
+
+test "with no label free, an issue gives the earliest start that would get one" {
+  var badges = stocked([1, 2], [held(1, "Ann", 0, 20), held(2, "Bob", 0, 15), held(9, "Cy", 0, 1)])
+  expect badges.issue("Eve", 10) fails :none_free(22)
+  expect badges.issue("Eve", 10, 23) fails refusal and "{refusal}" == "no label is free until 22"
+  expect badges.issue("Eve", 10, 22) fails :none_free(none)
+  expect badges.issue("Eve", 22) == 2
+}
+
+test "the earliest start is after all of a label's pairings, and not in a gap that's too short" {
+  var badges = stocked([1], [held(1, "Ann", 0, 20), held(1, "Bob", 50, 60)])
+  expect badges.issue("Eve", 10, 43) fails :none_free(27)
+  expect badges.issue("Eve", 10, each(44, 55, 67)) fails :none_free(none)
+  expect badges.issue("Eve", 10) fails :none_free(67)
+  badges.retire(1, at: 100)
+  expect badges.issue("Eve", 10) fails :none_free(none)
+}
+
+test "an empty stock has nothing to issue" {
+  var badges = stocked([])
+  expect badges.issue("Eve", 0) fails refusal
+    and "{refusal}" == "no label is free, even with a later start"
+}
+
+test "the earliest start can be the last tick that there is, and not pass it" {
+  last = Int.max_value()
+  var badges = stocked([1], [held(1, "Ann", 0, last - 7)])
+  expect badges.issue("Eve", 0) fails :none_free(start) and start == last
+  badges.pair(1, "Ann", last - 7, last - 6)
+  expect badges.issue("Eve", 0) fails :none_free(none)
+}

@@ -25,6 +25,17 @@ test "a handover can reach the calendar's last day, and not pass it" {
   expect badges.owner_history("Bob") == [Pairing { label: 7, owner: "Bob", start: last }]
 }
 
+test "an issue's earliest start can be the calendar's last day, and not pass it" {
+  var badges = TenureMap<Int, Text, Date>.new(rest: 1)
+  first = Date { year: 0, month: 1, day: 1 }
+  last = Date { year: 9999, month: 12, day: 31 }
+  badges.add_to_stock(7)
+  badges.pair(7, "Ann", first, Date { ..last, day: 30 })
+  expect badges.issue("Bob", first) fails :none_free(start) and start == last
+  badges.pair(7, "Ann", Date { ..last, day: 30 }, last)
+  expect badges.issue("Bob", first) fails :none_free(none)
+}
+
 data Register is Json { pairings: List<Pairing<Int, Text, Date>> }
 
 test "a map can be saved as JSON and read back" {
