@@ -44,6 +44,7 @@ A pairing includes its start and not its end. With no end, it goes on for good.
 | `add_to_stock(label)`, `stock()` | Adds a label to the end of the stock, unless it's there already, or lists the stock. Labels outside it can still be paired by hand. |
 | `free_labels(owner, start, end)` | Lists the stocked labels that `pair` would accept, in the order below. `end` is optional. It's refused if the period is empty, or as `:owner_taken` if the owner has a label during it. |
 | `issue(owner, start, end)` | Pairs the owner with the first free label, and returns it. It's refused as the list is, or as `:none_free`. |
+| `replace(label, at)` | Retires a lost label, and issues its owner another from that very time to the end that they had. Returns the new label. It's refused as `:not_held`, or else as the retiring or the issue would be, and then **the label isn't retired**. To stop it anyway, `retire` it. |
 | `owner_at(label, time)`, `label_at(owner, time)` | Looks up either side, or returns none. |
 | `possible_owners(label, earliest, latest)` | Lists everyone who had the label in a span. It includes **both** bounds, and either may be `none`. Fails with `BackwardSpan` if they're reversed. |
 | `possible_labels(owner, earliest, latest)` | The same, from the other side. |

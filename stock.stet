@@ -43,6 +43,22 @@ pub fn TenureMap.issue(edit self, owner: Owner, start: Time, end: Time? = none) 
   label
 }
 
+// Retires a lost label at a time, and issues its owner another from that very time to the end that
+// they had. Returns the new label. If either half is refused, neither is made.
+pub fn TenureMap.replace(edit self, label: Label, at: Time) -> Label
+    fails Refusal<Label, Owner, Time> {
+  tail = @tail_from(label, at.tick())
+  @check_retiring(label, at.tick())
+
+  // The choice can come before any edit. The lost label is still held, so it can't be chosen, and
+  // its owner has no other.
+  replacement = @first_free(tail.partner, tail.span)
+
+  @retire(label, at)
+  @record(replacement, tail.partner, tail.span)
+  replacement
+}
+
 // Fails if an owner has a label during a span.
 fn TenureMap.check_owner(self, owner: Owner, span: Span) fails Refusal<Label, Owner, Time> {
   if @owners.during(owner, span).first() is some(stint) {

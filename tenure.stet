@@ -51,7 +51,7 @@ pub type TenureMap<Label: Key + Copy + Owned, Owner: Key + Copy + Owned, Time: T
   }
   claim every method { @rest_ticks == old @rest_ticks }
   claim every method except [add_to_stock] { identical(@stocked, old @stocked) }
-  claim every method except [retire, reinstate] { identical(@retired, old @retired) }
+  claim every method except [retire, reinstate, replace] { identical(@retired, old @retired) }
 
 // The labels that a change is about to release, and when.
 data Release<Label> { labels: List<Label>, tick: Int }
@@ -375,10 +375,7 @@ pub fn TenureMap.retire(edit self, label: Label, at: Time) fails Refusal<Label, 
     }
   }
 
-  if @labels.first_after(label, at.tick()) is some(stint) {
-    fail :label_taken(pairing_of(label, stint.partner, stint.span))
-  }
-
+  @check_retiring(label, at.tick())
   if @labels.tail_from(label, at.tick()) is some(tail) { @erase(label, tail.partner, tail.span) }
   if not @is_retired(label, at.tick()) { @retired[label] = at }
 }
@@ -399,6 +396,13 @@ pub fn TenureMap.reinstate(edit self, label: Label) {
 
 // Returns the time that a label is retired at, or none if it has no retirement.
 pub fn TenureMap.retired_at(self, label: Label) -> Time? { @retired.get(label) }
+
+// Fails if a label has a pairing that starts after a tick.
+fn TenureMap.check_retiring(self, label: Label, tick: Int) fails Refusal<Label, Owner, Time> {
+  if @labels.first_after(label, tick) is some(stint) {
+    fail :label_taken(pairing_of(label, stint.partner, stint.span))
+  }
+}
 
 fn TenureMap.is_retired(self, label: Label, tick: Int) -> Bool {
   @retired_at(label) is some(at) and at.tick() <= tick

@@ -19,6 +19,7 @@ type Step =
   | reinstate(Tag)
   | add_to_stock(Tag)
   | issue(Bird, Day, Day?)
+  | replace(Tag, Day)
 
 // The diary stops here. No step can change anything this late, even after the longest rest.
 const horizon = 16
@@ -114,6 +115,11 @@ fn Diary.after(self, step: Step) -> Diary? {
       true
     }
     :issue(bird, start, end) => next.issue(bird, start, end)
+    :replace(tag, day) => {
+      (bird, end) = try next.strike(tag, day)
+      next.retire(tag, day)
+      next.issue(bird, day, end)
+    }
   }
 
   if is_done and next.obeys_rules() { next } else { none }
@@ -215,6 +221,11 @@ fn Diary.reason_for(self, step: Step) -> Reason? {
     :retire(tag, day) => @reason_not_to_retire(tag, day)
     :reinstate(_) | :add_to_stock(_) => none
     :issue(bird, start, end) => @reason_not_to_issue(bird, start, end else horizon)
+    :replace(tag, day) => {
+      (bird, end) = kept.strike(tag, day) else return :not_held(tag)
+      kept.retire(tag, day)
+      @reason_not_to_retire(tag, day) else kept.reason_not_to_issue(bird, day, end)
+    }
   }
 }
 
@@ -230,6 +241,11 @@ fn apply(edit tags: Tags, step: Step) {
     :issue(bird, start, end) => {
       tag = tags.issue(bird, start, end)
       expect tags.label_at(bird, start) == tag
+    }
+    :replace(tag, day) => {
+      bird = tags.owner_at(tag, day)
+      replacement = tags.replace(tag, day)
+      expect tags.owner_at(replacement, day) == bird
     }
   }
 }
@@ -368,5 +384,15 @@ test "every possible issue agrees with the diary" {
     expect_same_free_tags(tags, diary, bird, start, end)
     var changed_tags = copy tags, changed_diary = copy diary
     expect_same_step(edit changed_tags, edit changed_diary, :issue(bird, start, end))
+  }
+}
+
+test "every possible retirement and replacement agrees with the diary" {
+  (tags, diary) = busy_stock(each(0, 1, 2))
+  tag = each(Tag.all)
+  day: Day = each(0..=11)
+  for step in [Step.retire(tag, day), :replace(tag, day)] {
+    var changed_tags = copy tags, changed_diary = copy diary
+    expect_same_step(edit changed_tags, edit changed_diary, step)
   }
 }

@@ -131,3 +131,33 @@ test "the earliest start can be the last tick that there is, and not pass it" {
   badges.pair(1, "Ann", last - 7, last - 6)
   expect badges.issue("Eve", 0) fails :none_free(none)
 }
+
+test "a lost label is retired and replaced together, or not at all" {
+  var badges = stocked([1, 2], [held(1, "Ann", 0, 100), held(2, "Bob", 0, 40)])
+  expect badges.replace(2, at: 45) fails :not_held(2)
+  expect badges.replace(1, at: 45) fails :none_free(47)
+  expect badges.retired_at(1) is none and badges.owner_at(1, 99) == "Ann"
+
+  expect badges.replace(1, at: 47) == 2
+  expect badges.owner_history("Ann") == [held(1, "Ann", 0, 47), held(2, "Ann", 47, 100)]
+  expect badges.retired_at(1) == 47
+}
+
+test "a replacement is refused as its retiring is, before it's refused as its issue is" {
+  var badges = stocked([1], [held(1, "Ann", 0, 20), held(1, "Bob", 40)])
+  expect badges.replace(1, at: 30) fails :not_held(1)
+  expect badges.replace(1, at: 10) fails :label_taken(obstacle) and obstacle == held(1, "Bob", 40)
+}
+
+test "a lost label never replaces itself, and a refusal leaves its retirement as it was" {
+  var badges = stocked([1], [held(1, "Ann", 0)], rest: 0)
+  badges.retire(1, at: 50)
+  expect badges.replace(1, at: each(0, 10)) fails :none_free(none)
+  expect badges.retired_at(1) == 50
+}
+
+test "an unstocked label can be replaced, even at its pairing's very start" {
+  var badges = stocked([1], [held(9, "Ann", 10)])
+  expect badges.replace(9, at: 10) == 1
+  expect badges.pairings() == [held(1, "Ann", 10)]
+}
