@@ -49,7 +49,8 @@ A pairing includes its start and not its end. With no end, it goes on for good.
 | `possible_owners(label, earliest, latest)` | Lists everyone who had the label in a span. It includes **both** bounds, and either may be `none`. Fails with `BackwardSpan` if they're reversed. |
 | `possible_labels(owner, earliest, latest)` | The same, from the other side. |
 | `label_history(label)`, `owner_history(owner)` | Lists each `Pairing { label, owner, start, end }`, oldest first. |
-| `pairings()` | Lists them all, oldest first. To save a map, write these as JSON, and to load it, `pair` each in a new map with the same rest, which you have to keep yourself. If people edit the file, read it with `json.decode_strict`, or a misspelled `end` means for good. |
+| `pairings()` | Lists them all, oldest first. |
+| `rest`, `retirements()` | The rest period, which is a field that you can read, and each `Retirement { label, at }`. |
 
 Free labels are ordered by each one's last pairing before the start, and ties go by the stock's order.
 1. Those where it was this owner's, latest end first, so a returning owner gets their own back.
@@ -70,6 +71,45 @@ A change that's refused changes nothing, and fails with a `Refusal`. Print it fo
 | `:same_owner(owner)` | A handover is to the label's own owner, or a swap is of a label with itself. |
 | `:out_of_time` | The rest would run past the last time that there is, such as the year 9999. |
 | `:none_free(start)` | No stocked label is free. `start` is the earliest later one at which an issue with the same owner and end would succeed, or none if there's no such start. |
+
+## Saving a map
+A map is its rest, its stock, its retirements and its pairings. Save all four, and the map that you load gives the same answers.
+
+```stet
+import json { Json }
+import local/tenure { Pairing, Retirement, TenureMap }
+import time { Date }
+
+type Badges = TenureMap<Int, Text, Date>
+
+data Saved is Json {
+  rest: Int,
+  stock: List<Int>,
+  retirements: List<Retirement<Int, Date>>,
+  pairings: List<Pairing<Int, Text, Date>>,
+}
+
+fn save(badges: Badges) -> Text {
+  json.encode(Saved {
+    rest: badges.rest,
+    stock: badges.stock(),
+    retirements: badges.retirements(),
+    pairings: badges.pairings(),
+  })
+}
+
+fn load(text: Str) -> Badges {
+  saved = json.decode_strict<Saved>(text)
+  var badges = Badges.new(saved.rest)
+  for label in saved.stock { badges.add_to_stock(label) }
+  for retired in saved.retirements { badges.retire(retired.label, retired.at) }
+  for held in saved.pairings { badges.pair(held.label, held.owner, held.start, held.end) }
+  badges
+}
+```
+- Read with `json.decode_strict` if people edit the file, or a misspelled `end` means for good.
+- With Moments the rest is a Duration, which has no JSON. Save `badges.rest.micros()`, and load `saved.rest * 1us`.
+- A list of pairings that was saved by itself still loads. Decode it as before, and `pair` each in a new map with the rest that you kept.
 
 ## Types and costs
 Labels and owners can be of any type that could be a Map's key. Times can be `Date`s, with the rest in days, `Moment`s, with a Duration such as `90m`, or `Int`s. For a kind of your own, implement `Timeline`, as tests/times.tests does.

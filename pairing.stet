@@ -1,4 +1,4 @@
-// What the map tells its users: pairings, and the reasons that it refuses a change.
+// What the map tells its users: pairings, retirements, and the reasons that it refuses a change.
 
 import json { Json }
 import ./timeline { Timeline }
@@ -15,6 +15,11 @@ Pairing<Label: Shown, Owner: Shown, Time: Shown> is Shown {
     "{@owner} has {@label} from {@start} {until}"
   }
 }
+
+// Nobody has the label at or after this time.
+pub data Retirement<Label, Time> { label: Label, at: Time }
+
+pub Retirement<Label: Json, Time: Json> is Json
 
 // Why a change was refused. A case that holds a pairing holds the stored one that's in the way.
 pub type Refusal<Label, Owner, Time> =

@@ -19,6 +19,7 @@ import ./span { Span }
 import ./timeline { Timeline }
 
 pub type Pairing<Label, Owner, Time> = pairing.Pairing<Label, Owner, Time>
+pub type Retirement<Label, Time> = pairing.Retirement<Label, Time>
 pub type Refusal<Label, Owner, Time> = pairing.Refusal<Label, Owner, Time>
 pub type BackwardSpan = pairing.BackwardSpan
 
@@ -29,8 +30,11 @@ pub type TenureMap<Label: Key + Copy + Owned, Owner: Key + Copy + Owned, Time: T
   owners: Side<Owner, Label>,
   stocked: Set<Label>,
   retired: Map<Label, Time>,
+  // The rest period, as it was given to `new`.
+  pub readonly rest: Time.Length,
   internal readonly rest_ticks: Int,
 } where rest_ticks >= 0
+  claim @rest_ticks == Time.ticks_in(@rest)
   // Both directions agree.
   claim every label: Label, owner: Owner, tick: Int {
     @labels.has(label, owner, tick) == @owners.has(owner, label, tick)
@@ -49,7 +53,9 @@ pub type TenureMap<Label: Key + Copy + Owned, Owner: Key + Copy + Owned, Time: T
   claim every label: Label, owner: Owner, tick: Int {
     if @labels.has(label, owner, tick) and @retired.get(label) is some(at) { tick < at.tick() }
   }
-  claim every method { @rest_ticks == old @rest_ticks }
+  claim every method {
+    identical(@rest, old @rest) and @rest_ticks == old @rest_ticks
+  }
   claim every method except [add_to_stock] { identical(@stocked, old @stocked) }
   claim every method except [retire, reinstate, replace] { identical(@retired, old @retired) }
 
@@ -64,7 +70,7 @@ fn Release.ends<Label: Equal>(self, label: Label, span: Span) -> Bool {
 // owner: a number of days for Dates, a Duration for Moments, and a number for Ints. It may be zero.
 pub fn TenureMap.new(rest: Time.Length) -> TenureMap<Label, Owner, Time> {
   require Time.ticks_in(rest) >= 0
-  claim result.rest_ticks == Time.ticks_in(rest)
+  claim identical(result.rest, rest) and result.rest_ticks == Time.ticks_in(rest)
   claim every label: Label, owner: Owner, tick: Int { not result.pairs(label, owner, tick) }
   claim result.stock().is_empty() and every label: Label { result.retired_at(label) is none }
 
@@ -73,6 +79,7 @@ pub fn TenureMap.new(rest: Time.Length) -> TenureMap<Label, Owner, Time> {
     owners: Side.new(),
     stocked: Set(),
     retired: Map(),
+    rest,
     rest_ticks: Time.ticks_in(rest),
   }
 }
@@ -156,7 +163,7 @@ pub fn TenureMap.owner_history(self, owner: Owner) -> List<Pairing<Label, Owner,
 }
 
 // Returns all the pairings, oldest first. Passing each to `pair`, on a new map with the same rest
-// period, rebuilds this one.
+// period, rebuilds this one's history.
 pub fn TenureMap.pairings(self) -> List<Pairing<Label, Owner, Time>> {
   // Each is a whole pairing of the map, none is left out, and none is listed twice.
   claim every held in result { @holds(held) }
@@ -396,6 +403,18 @@ pub fn TenureMap.reinstate(edit self, label: Label) {
 
 // Returns the time that a label is retired at, or none if it has no retirement.
 pub fn TenureMap.retired_at(self, label: Label) -> Time? { @retired.get(label) }
+
+// Returns all the retirements, in no promised order.
+pub fn TenureMap.retirements(self) -> List<Retirement<Label, Time>> {
+  claim every retired in result { identical(@retired_at(retired.label), some(retired.at)) }
+  claim every label: Label {
+    @retired_at(label) is none or any retired in result { retired.label == label }
+  }
+
+  claim result.all_distinct(retired => retired.label)
+
+  @retired.map((label, at) => Retirement { label, at })
+}
 
 // Fails if a label has a pairing that starts after a tick.
 fn TenureMap.check_retiring(self, label: Label, tick: Int) fails Refusal<Label, Owner, Time> {

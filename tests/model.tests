@@ -260,6 +260,10 @@ fn expect_same_step(edit tags: Tags, edit diary: Diary, step: Step) {
       and if refusal.obstacle() is some(obstacle) { diary.runs().has(obstacle) } else { true }
   }
 
+  expect_same_state(tags, diary)
+}
+
+fn expect_same_state(tags: Tags, diary: Diary) {
   expect tags.stock() == diary.stock
   runs = diary.runs()
   for tag in Tag.all {
@@ -322,6 +326,16 @@ test "a map's pairings rebuild it, even in reverse" (rest: Rest, steps: List<Ste
   var rebuilt = Tags.new(rest)
   for held in reverse tags.pairings() { rebuilt.pair(held.label, held.owner, held.start, held.end) }
   for tag in Tag.all { expect rebuilt.label_history(tag) == tags.label_history(tag) }
+}
+
+test "all that's read back from a map rebuilds it" (rest: Rest, steps: List<Step>) {
+  (tags, diary) = play(rest, steps)
+  var rebuilt = Tags.new(tags.rest)
+  for tag in tags.stock() { rebuilt.add_to_stock(tag) }
+  for retired in tags.retirements() { rebuilt.retire(retired.label, retired.at) }
+  for held in tags.pairings() { rebuilt.pair(held.label, held.owner, held.start, held.end) }
+  expect rebuilt.rest == rest
+  expect_same_state(rebuilt, diary)
 }
 
 test "a map's pairings are the diary's, oldest first" (rest: Rest, steps: List<Step>) {

@@ -1,0 +1,88 @@
+// Saves and loads all of a map in the way that README.md gives.
+
+import json { Json }
+import tenure { Pairing, Retirement, TenureMap }
+import time { Date }
+
+type Badges = TenureMap<Int, Text, Date>
+
+data Saved is Json {
+  rest: Int,
+  stock: List<Int>,
+  retirements: List<Retirement<Int, Date>>,
+  pairings: List<Pairing<Int, Text, Date>>,
+}
+
+fn save(badges: Badges) -> Text {
+  json.encode(Saved {
+    rest: badges.rest,
+    stock: badges.stock(),
+    retirements: badges.retirements(),
+    pairings: badges.pairings(),
+  })
+}
+
+fn load(text: Str) -> Badges {
+  saved = json.decode_strict<Saved>(text)
+  var badges = Badges.new(saved.rest)
+  for label in saved.stock { badges.add_to_stock(label) }
+  for retired in saved.retirements { badges.retire(retired.label, retired.at) }
+  for held in saved.pairings { badges.pair(held.label, held.owner, held.start, held.end) }
+  badges
+}
+
+fn day(number: Int) -> Date {
+  Date { year: 2026, month: 1, day: 1 }.plus_days(number) else panic("the tests' days are near")
+}
+
+test "a map that's saved and loaded gives the same answers" {
+  var badges = Badges.new(rest: 7)
+  for label in [5, 3, 1, 2, 4, 3] { badges.add_to_stock(label) }
+  badges.pair(1, "Ann", day(0), day(10))
+  badges.pair(2, "Bob", day(0), day(20))
+  badges.pair(3, "Cy", day(0), day(10))
+  badges.pair(4, "Di", day(0), day(28))
+  badges.retire(5, at: day(60))
+  badges.retire(9, at: day(0))
+
+  var loaded = load(save(badges))
+  expect loaded.rest == 7 and loaded.stock() == [5, 3, 1, 2, 4]
+  expect loaded.free_labels("Eve", day(30), day(60)) == [5, 3, 1, 2]
+  expect loaded.free_labels("Eve", day(30), day(61)) == [3, 1, 2]
+  expect loaded.pair(9, "Eve", day(30)) fails :retired(9, at) and at == day(0)
+}
+
+const lost_badge = `{"rest":7,"stock":[2,1],"retirements":[{"label":1,"at":"2026-01-11"}],`
+  + `"pairings":[{"label":1,"owner":"Ann","start":"2026-01-01","end":"2026-01-11"},`
+  + `{"label":2,"owner":"Ann","start":"2026-01-11"}]}`
+
+// A round trip would still pass if a field were renamed, and users' saved files wouldn't load.
+test "the JSON that all of a map is saved as doesn't change" {
+  var badges = Badges.new(rest: 7)
+  for label in [2, 1] { badges.add_to_stock(label) }
+  badges.pair(1, "Ann", day(0))
+  _ = badges.replace(1, at: day(10))
+  expect save(badges) == lost_badge
+  expect save(load(lost_badge)) == lost_badge
+}
+
+test "a file that's edited to give someone a retired label is refused, and not cut to fit" {
+  edited = lost_badge.replace(`"at":"2026-01-11"`, `"at":"2026-01-05"`)
+  expect load(edited) fails :retired(1, _)
+}
+
+test "a list of pairings that was saved before there were stocks still loads" {
+  saved = `[{"label":7,"owner":"Ann","start":"2026-01-01","end":"2026-01-11"}]`
+  var badges = Badges.new(rest: 7)
+  for held in json.decode_strict<List<Pairing<Int, Text, Date>>>(saved) {
+    badges.pair(held.label, held.owner, held.start, held.end)
+  }
+
+  expect badges.pairings() == [Pairing { label: 7, owner: "Ann", start: day(0), end: day(10) }]
+}
+
+test "a rest between Moments is saved exactly, as microseconds" {
+  tags = TenureMap<Int, Text, Moment>.new(rest: 90m + 1us)
+  micros = json.decode<Int>(json.encode(tags.rest.micros()))
+  expect TenureMap<Int, Text, Moment>.new(micros * 1us).rest == 90m + 1us
+}
