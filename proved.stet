@@ -81,6 +81,7 @@ fn loaded_from<Label: Key + Copy + Owned, Owner: Key + Copy + Owned, Time: Timel
 
   var loaded = TenureMap<Label, Owner, Time>.new(rest)
   for at, next in saved {
+    invariant every label: Label { loaded.retired_at(label) is none }
     invariant every label: Label, owner: Owner, tick: Int {
       loaded.pairs(label, owner, tick) == any held in saved[..at] {
         held.label == label and held.owner == owner and overlaps(held, tick, tick)
@@ -111,6 +112,7 @@ proof fn nothing_refuses<Label: Key + Copy + Owned, Owner: Key + Copy + Owned, T
   refusal: Refusal<Label, Owner, Time>,
 ) {
   require loaded.rest_ticks == map.rest_ticks, map.holds(next)
+  require loaded.retired_at(next.label) is none
   require every label: Label, owner: Owner, tick: Int {
     if loaded.pairs(label, owner, tick) { map.pairs(label, owner, tick) }
   }

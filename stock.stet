@@ -27,6 +27,21 @@ pub fn TenureMap.stock(self) -> List<Label> {
 // stock's order. It's refused if the period is empty, or the owner has a label during it.
 pub fn TenureMap.free_labels(self, owner: Owner, start: Time, end: Time? = none) -> List<Label>
     fails Refusal<Label, Owner, Time> {
+  spec first = start.tick()
+  spec last = last_tick(end)
+
+  claim succeeds == @needs_label(owner, first, last)
+  claim if fails refusal { @stops_listing(refusal, owner, first, last) }
+  claim if succeeds {
+    every label: Label {
+      result.has(label) == (@stock().has(label) and @accepts(label, owner, first, last))
+    }
+  }
+
+  claim if succeeds {
+    result.all_distinct(label => label) and @is_ranked(result, owner, first)
+  }
+
   span = span_until(start.tick(), end) else fail :empty_period
   @check_owner(owner, span)
   @free_during(owner, span)
@@ -36,6 +51,31 @@ pub fn TenureMap.free_labels(self, owner: Owner, start: Time, end: Time? = none)
 // as `:none_free` if the list is empty.
 pub fn TenureMap.issue(edit self, owner: Owner, start: Time, end: Time? = none) -> Label
     fails Refusal<Label, Owner, Time> {
+  spec first = start.tick()
+  spec last = last_tick(end)
+
+  claim if fails { identical(self, old self) }
+  claim if fails refusal {
+    if (old self).needs_label(owner, first, last) {
+      (old self).has_none_free(refusal, owner, first, last)
+    } else {
+      (old self).stops_listing(refusal, owner, first, last)
+    }
+  }
+
+  // Nobody is turned away while the stock has a label that they could have had by hand.
+  claim succeeds
+    == any label in (old self).stock() { (old self).accepts(label, owner, first, last) }
+
+  claim if succeeds { (old self).is_first_free(result, owner, first, last) }
+  claim if succeeds {
+    every any_label: Label, any_owner: Owner, tick: Int {
+      spec is_received = any_label == result and any_owner == owner and first <= tick <= last
+      @pairs(any_label, any_owner, tick)
+        == ((old self).pairs(any_label, any_owner, tick) or is_received)
+    }
+  }
+
   span = span_until(start.tick(), end) else fail :empty_period
   @check_owner(owner, span)
   label = @first_free(owner, span)
@@ -47,6 +87,32 @@ pub fn TenureMap.issue(edit self, owner: Owner, start: Time, end: Time? = none) 
 // they had. Returns the new label. If either half is refused, neither is made.
 pub fn TenureMap.replace(edit self, label: Label, at: Time) -> Label
     fails Refusal<Label, Owner, Time> {
+  spec given_up = (old self).remainder(label, at)
+
+  claim if fails { identical(self, old self) }
+  claim if fails refusal { (old self).stops_replacing(refusal, label, at) }
+  claim if succeeds {
+    given_up is some((owner, last)) and (old self).is_first_free(result, owner, at.tick(), last)
+  }
+
+  claim if succeeds { @has_retired(old self, label, at) }
+
+  // The owner is never left without a label, or with the one that they lost.
+  claim if succeeds {
+    result != label and every owner: Owner, tick: Int {
+      if (old self).keeps(label, owner, at.tick(), tick) { @pairs(result, owner, tick) }
+    }
+  }
+
+  claim if succeeds {
+    every any_label: Label, owner: Owner, tick: Int {
+      spec had_it = (old self).keeps(label, owner, at.tick(), tick)
+      @pairs(any_label, owner, tick)
+        == ((old self).pairs(any_label, owner, tick) and not (any_label == label and had_it)
+          or any_label == result and had_it)
+    }
+  }
+
   tail = @tail_from(label, at.tick())
   @check_retiring(label, at.tick())
 
@@ -54,31 +120,69 @@ pub fn TenureMap.replace(edit self, label: Label, at: Time) -> Label
   // its owner has no other.
   replacement = @first_free(tail.partner, tail.span)
 
+  prove @pairs(label, tail.partner, at.tick())
+  prove replacement != label
   @retire(label, at)
+  prove @ends_in_time(Request {
+    label: replacement,
+    owner: tail.partner,
+    first: at.tick(),
+    last: tail.span.last,
+  })
+
+  prove @needs_label(tail.partner, at.tick(), tail.span.last)
+  prove @is_free(replacement, tail.partner, at.tick(), tail.span.last)
   @record(replacement, tail.partner, tail.span)
   replacement
 }
 
 // Fails if an owner has a label during a span.
 fn TenureMap.check_owner(self, owner: Owner, span: Span) fails Refusal<Label, Owner, Time> {
+  claim succeeds == @needs_label(owner, span.first, span.last)
+  claim if fails refusal { @stops_listing(refusal, owner, span.first, span.last) }
+
   if @owners.during(owner, span).first() is some(stint) {
+    prove @pairs(stint.partner, owner, max(stint.span.first, span.first))
     fail :owner_taken(pairing_of(stint.partner, owner, stint.span))
   }
 }
 
 // Returns the label to issue, or fails with the earliest start that would get one.
 fn TenureMap.first_free(self, owner: Owner, span: Span) -> Label fails Refusal<Label, Owner, Time> {
-  @free_during(owner, span).first() else fail :none_free(@earliest_start(owner, span.last))
+  claim if succeeds { @is_first_free(result, owner, span.first, span.last) }
+  claim if fails refusal { @has_none_free(refusal, owner, span.first, span.last) }
+
+  if @free_during(owner, span).first() is some(label) { return label }
+  start = @earliest_start(owner, span.last) else fail :none_free(none)
+  prove @opens_at(start, owner, span.first, span.last)
+
+  // There's no such time if every rest would run past the last one that there is.
+  fail :none_free(Time.from_tick(start))
 }
 
-// Returns the first time from which any stocked label is free for an owner through `last`. There's
-// none if every rest would run past the last time that there is.
-fn TenureMap.earliest_start(self, owner: Owner, last: Int) -> Time? {
-  Time.from_tick(try @stock().filter_map(label => @free_from(label, owner, last)).min())
+// Returns the first tick from which any stocked label is free for an owner through `last`.
+fn TenureMap.earliest_start(self, owner: Owner, last: Int) -> Int? {
+  claim if result is some(start) {
+    any label: Label { @offers(label, owner, start, last) }
+  }
+
+  claim every label: Label, first: Int {
+    if Int.min_value() <= first and @offers(label, owner, first, last) {
+      result is some(start) and start <= first
+    }
+  }
+
+  @stock().filter_map(label => @free_from(label, owner, last)).min()
 }
 
 // Returns the free labels in order, without asking whether the owner already has one.
 fn TenureMap.free_during(self, owner: Owner, span: Span) -> List<Label> {
+  claim every label: Label {
+    result.has(label) == @offers(label, owner, span.first, span.last)
+  }
+
+  claim result.all_distinct(label => label) and @is_ranked(result, owner, span.first)
+
   var free = @stock().filter(label => {
     @free_from(label, owner, span.last) is some(first) and first <= span.first
   })
@@ -90,14 +194,39 @@ fn TenureMap.free_during(self, owner: Owner, span: Span) -> List<Label> {
 // Returns the first tick from which a label is free for an owner through `last`, if there is one.
 // It's then free from each later tick too, so only the stints on either side of `last` matter.
 fn TenureMap.free_from(self, label: Label, owner: Owner, last: Int) -> Int? {
+  claim if result is some(from) { from <= last and @is_free(label, owner, from, last) }
+  claim every first: Int {
+    if Int.min_value() <= first <= last and @is_free(label, owner, first, last) {
+      result is some(from) and from <= first
+    }
+  }
+
   if @is_retired(label, last) { return none }
-  if @labels.first_after(label, last) is some(later)
-      and later.partner != owner
-      and later.span.first <= last.saturating_add(@rest_ticks) {
-    return none
+  if @labels.first_after(label, last) is some(later) and later.partner != owner {
+    prove @pairs(label, later.partner, later.span.first)
+    if later.span.first <= last.saturating_add(@rest_ticks) { return none }
+  }
+
+  // Any other owner is a whole rest period beyond this owner's own stint.
+  prove every holder: Owner, tick: Int {
+    if @pairs(label, holder, tick) and holder != owner and last < tick <= last + @rest_ticks {
+      @pairs(label, holder, last)
+    }
+  } by {
+    if @labels.first_after(label, last) is some(later) {
+      prove @pairs(label, later.partner, later.span.first)
+    }
   }
 
   earlier = @labels.last_started_by(label, last) else return Int.min_value()
+  prove @pairs(label, earlier.partner, min(earlier.span.last, last))
+  prove every holder: Owner, tick: Int {
+    if @pairs(label, holder, tick) and tick <= last {
+      tick <= earlier.span.last
+        and (holder == earlier.partner or tick + @rest_ticks < earlier.span.last)
+    }
+  }
+
   rest = if earlier.partner == owner { 0 } else { @rest_ticks }
   busy_through = try earlier.span.last.checked_add(rest)
   if busy_through < last { busy_through + 1 } else { none }
@@ -108,4 +237,123 @@ fn TenureMap.rank(self, label: Label, owner: Owner, tick: Int) -> (Int, i128) {
   previous = @labels.last_started_by(label, tick) else return (2, 0)
   last = i128(previous.span.last)
   if previous.partner == owner { (1, -last) } else { (3, last) }
+}
+
+// The claims above are written in terms of these definitions, which are never compiled.
+
+// Whether the ticks first..=last are a period, and an owner has no label during it.
+pub spec fn TenureMap.needs_label(self, owner: Owner, first: Int, last: Int) -> Bool {
+  first <= last
+    and every label: Label, tick: Int { not (first <= tick <= last and @pairs(label, owner, tick)) }
+}
+
+// Whether a label's own retirement and history let an owner have it for the ticks first..=last.
+spec fn TenureMap.is_free(self, label: Label, owner: Owner, first: Int, last: Int) -> Bool {
+  @ends_in_time(Request { label, owner, first, last }) and every holder: Owner, tick: Int {
+    spec margin = if holder == owner { 0 } else { @rest_ticks }
+    not (@pairs(label, holder, tick) and first - margin <= tick <= last + margin)
+  }
+}
+
+spec fn TenureMap.offers(self, label: Label, owner: Owner, first: Int, last: Int) -> Bool {
+  @stock().has(label) and first <= last and @is_free(label, owner, first, last)
+}
+
+// Whether one free label should be issued ahead of another, to an owner who starts at a tick.
+spec fn TenureMap.goes_before(self, one: Label, other: Label, owner: Owner, first: Int) -> Bool {
+  wins_tie = @stocked.position(one) is some(i) and @stocked.position(other) is some(j) and i < j
+  match (@labels.last_started_by(one, first), @labels.last_started_by(other, first)) {
+    (none, none) => wins_tie
+    (some(stint), none) => stint.partner == owner
+    (none, some(rival)) => rival.partner != owner
+    (some(stint), some(rival)) => {
+      if (stint.partner == owner) != (rival.partner == owner) { return stint.partner == owner }
+      if stint.span.last == rival.span.last { return wins_tie }
+      (stint.span.last > rival.span.last) == (stint.partner == owner)
+    }
+  }
+}
+
+pub spec fn TenureMap.is_ranked(self, free: [Label], owner: Owner, first: Int) -> Bool {
+  every j in 0..free.size {
+    every i in 0..j { @goes_before(free[i], free[j], owner, first) }
+  }
+}
+
+// Whether a label is stocked and free, and goes before each other one that is.
+pub spec fn TenureMap.is_first_free(
+  self,
+  label: Label,
+  owner: Owner,
+  first: Int,
+  last: Int,
+) -> Bool {
+  @offers(label, owner, first, last) and every other: Label {
+    if other != label and @offers(other, owner, first, last) {
+      @goes_before(label, other, owner, first)
+    }
+  }
+}
+
+// Whether a refusal is of an empty period, or names the owner's earliest pairing in the period.
+pub spec fn TenureMap.stops_listing(
+  self,
+  refusal: Refusal<Label, Owner, Time>,
+  owner: Owner,
+  first: Int,
+  last: Int,
+) -> Bool {
+  if last < first { return refusal is :empty_period }
+  :owner_taken(held) = refusal else return false
+  @holds(held)
+    and held.owner == owner
+    and overlaps(held, first, last)
+    and every label: Label, tick: Int {
+      not (first <= tick < held.start.tick() and @pairs(label, owner, tick))
+    }
+}
+
+// Whether no stocked label is free, and a refusal says so and gives the earliest start that has
+// one.
+pub spec fn TenureMap.has_none_free(
+  self,
+  refusal: Refusal<Label, Owner, Time>,
+  owner: Owner,
+  first: Int,
+  last: Int,
+) -> Bool {
+  :none_free(start) = refusal else return false
+  (every label: Label { not @offers(label, owner, first, last) }) and match start {
+    some(time) => @opens_at(time.tick(), owner, first, last)
+    none => every tick: Int {
+      not @opens_at(tick, owner, first, last) or Time.from_tick(tick) is none
+    }
+  }
+}
+
+// Whether a start is the earliest one after `first` at which a stocked label is free.
+spec fn TenureMap.opens_at(self, start: Int, owner: Owner, first: Int, last: Int) -> Bool {
+  first < start
+    and (any label: Label { @offers(label, owner, start, last) })
+    and every label: Label, sooner: Int {
+      not (first <= sooner < start and @offers(label, owner, sooner, last))
+    }
+}
+
+// Who has a label at a time, and the last tick that they keep it for.
+pub spec fn TenureMap.remainder(self, label: Label, at: Time) -> (Owner, Int)? {
+  tail = try @labels.tail_from(label, at.tick())
+  (tail.partner, tail.span.last)
+}
+
+// Whether a refusal is the first true reason not to replace a label.
+pub spec fn TenureMap.stops_replacing(
+  self,
+  refusal: Refusal<Label, Owner, Time>,
+  label: Label,
+  at: Time,
+) -> Bool {
+  (owner, last) = @remainder(label, at) else return refusal == :not_held(label)
+  @stops_retiring(refusal, label, at.tick())
+    or @can_retire(label, at.tick()) and @has_none_free(refusal, owner, at.tick(), last)
 }

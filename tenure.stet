@@ -216,6 +216,8 @@ pub fn TenureMap.pair(edit self, label: Label, owner: Owner, start: Time, end: T
 
   claim if fails refusal { (old self).names_first(refusal, request) }
 
+  claim succeeds == (old self).accepts(label, owner, start.tick(), last_tick(end))
+
   // An empty period is refused, and not just ignored.
   claim if last_tick(end) < start.tick() { fails :empty_period }
 
@@ -235,6 +237,13 @@ pub fn TenureMap.pair(edit self, label: Label, owner: Owner, start: Time, end: T
   }
 
   span = span_until(start.tick(), end) else fail :empty_period
+  prove every refusal: Refusal<Label, Owner, Time> {
+    not (@is_cause(refusal, label, owner, span.first, span.last)
+      and @accepts(label, owner, span.first, span.last))
+  } by {
+    causes_leave_no_room(self, refusal, label, owner, span)
+  }
+
   @check_room(label, owner, span, Release { labels: [], tick: span.first })
   @record(label, owner, span)
 }
@@ -369,6 +378,7 @@ pub fn TenureMap.swap(edit self, one: Label, other: Label, at: Time) -> Time
 // does. It's refused if the label has a later pairing. One that's retired twice keeps the earlier
 // time.
 pub fn TenureMap.retire(edit self, label: Label, at: Time) fails Refusal<Label, Owner, Time> {
+  claim succeeds == (old self).can_retire(label, at.tick())
   claim if fails refusal {
     identical(self, old self) and (old self).stops_retiring(refusal, label, at.tick())
   }
@@ -418,7 +428,12 @@ pub fn TenureMap.retirements(self) -> List<Retirement<Label, Time>> {
 
 // Fails if a label has a pairing that starts after a tick.
 fn TenureMap.check_retiring(self, label: Label, tick: Int) fails Refusal<Label, Owner, Time> {
+  claim if fails refusal { @stops_retiring(refusal, label, tick) }
+  claim succeeds == @can_retire(label, tick)
+
   if @labels.first_after(label, tick) is some(stint) {
+    prove @pairs(label, stint.partner, stint.span.first)
+      and not @keeps(label, stint.partner, tick, stint.span.first)
     fail :label_taken(pairing_of(label, stint.partner, stint.span))
   }
 }
@@ -628,6 +643,11 @@ spec fn TenureMap.has_room(self, request: Request<Label, Owner>) -> Bool {
     and every label: Label, owner: Owner, tick: Int { not @blocks(request, label, owner, tick) }
 }
 
+// Whether `pair` would give a label to an owner for the ticks first..=last.
+pub spec fn TenureMap.accepts(self, label: Label, owner: Owner, first: Int, last: Int) -> Bool {
+  first <= last and @has_room(Request { label, owner, first, last })
+}
+
 // Whether the map has a pairing for exactly its period: all of it, and not a tick more either way.
 pub spec fn TenureMap.holds(self, held: Pairing<Label, Owner, Time>) -> Bool {
   @keeps(held.label, held.owner, held.start.tick(), last_tick(held.end))
@@ -691,6 +711,13 @@ pub spec fn TenureMap.stops_swap(
   tail = @labels.tail_from(given, at.tick()) else return refusal == :not_held(given)
   @stops_handover(refusal, wanted, tail.partner, at, tail.span.last)
     and not blames(refusal, [given], at.tick())
+}
+
+// Whether none of a label's pairings starts after a tick.
+pub spec fn TenureMap.can_retire(self, label: Label, at: Int) -> Bool {
+  every owner: Owner, tick: Int {
+    if at < tick and @pairs(label, owner, tick) { @keeps(label, owner, at, tick) }
+  }
 }
 
 // Whether a refusal names the earliest of a label's pairings that start after a tick.

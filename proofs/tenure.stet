@@ -21,3 +21,24 @@ proof fn groups_stay_distinct<Group: Exact + Equal, Item: Exact>(
     prove identical(groups.flat_map(items_of), earlier.flat_map(items_of) + items_of(last))
   }
 }
+
+// A pairing that has a true reason to be refused isn't one that the map has room for.
+proof fn causes_leave_no_room<Label: Key + Copy + Owned, Owner: Key + Copy + Owned, Time: Timeline>(
+  map: TenureMap<Label, Owner, Time>,
+  refusal: Refusal<Label, Owner, Time>,
+  label: Label,
+  owner: Owner,
+  span: Span,
+) {
+  claim if map.is_cause(refusal, label, owner, span.first, span.last) {
+    not map.accepts(label, owner, span.first, span.last)
+  }
+
+  if map.is_cause(refusal, label, owner, span.first, span.last)
+      and refusal.obstacle() is some(held) {
+    nearest = max(held.start.tick(), min(span.first, last_tick(held.end)))
+    request = Request { label, owner, first: span.first, last: span.last }
+    prove map.pairs(held.label, held.owner, nearest)
+    prove map.blocks(request, held.label, held.owner, nearest)
+  }
+}
