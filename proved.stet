@@ -3,7 +3,7 @@
 import json
 import time { Date }
 import ./pairing { last_tick, overlaps }
-import ./tenure { Pairing, Refusal, TenureMap }
+import ./tenure { Pairing, Refusal, Retirement, TenureMap }
 import ./timeline { Timeline }
 
 // The map stores ticks, so it relies on getting the same time back from one.
@@ -45,7 +45,55 @@ pub proof fn json_loses_nothing(
   claim json.try_decode<List<Pairing<Int, Text, Int>>>(json.encode(counted)) == counted
 }
 
-// Loads a saved map in the way that README.md gives. Nothing is refused, lost or gained.
+// So is a retirement.
+pub proof fn json_loses_no_retirement(
+  dated: List<Retirement<Int, Date>>,
+  timed: List<Retirement<Int, Moment>>,
+  counted: List<Retirement<Int, Int>>,
+) {
+  claim json.try_decode<List<Retirement<Int, Date>>>(json.encode(dated)) == dated
+  claim json.try_decode<List<Retirement<Int, Moment>>>(json.encode(timed)) == timed
+  claim json.try_decode<List<Retirement<Int, Int>>>(json.encode(counted)) == counted
+}
+
+// Loads all of a saved map in the way that README.md gives. Nothing is refused, lost or gained.
+pub fn restored<Label: Key + Copy + Owned, Owner: Key + Copy + Owned, Time: Timeline>(
+  map: TenureMap<Label, Owner, Time>,
+) -> TenureMap<Label, Owner, Time> fails Refusal<Label, Owner, Time> {
+  claim succeeds and identical(result.rest, map.rest) and result.stock() == map.stock()
+  claim succeeds and every label: Label {
+    result.retired_at(label)?.tick() == map.retired_at(label)?.tick()
+  }
+
+  claim succeeds and every label: Label, owner: Owner, tick: Int {
+    result.pairs(label, owner, tick) == map.pairs(label, owner, tick)
+  }
+
+  var loaded = TenureMap<Label, Owner, Time>.new(map.rest)
+  stock = map.stock()
+  for at, next in stock {
+    invariant loaded.stock() == stock[..at] and identical(loaded.rest, map.rest)
+    invariant every label: Label { loaded.retired_at(label) is none }
+    invariant every label: Label, owner: Owner, tick: Int { not loaded.pairs(label, owner, tick) }
+
+    loaded.add_to_stock(next)
+  }
+
+  retirements = map.retirements()
+  for at, next in retirements {
+    invariant loaded.stock() == stock and identical(loaded.rest, map.rest)
+    invariant has_rules_from(loaded, map)
+    invariant every retired in retirements[..at] { loaded.retired_at(retired.label) is not none }
+    invariant every label: Label, owner: Owner, tick: Int { not loaded.pairs(label, owner, tick) }
+
+    loaded.retire(next.label, next.at)
+  }
+
+  load_pairings(edit loaded, map.pairings(), map)
+  loaded
+}
+
+// Loads a list of pairings that was saved by itself.
 pub fn reloaded<Label: Key + Copy + Owned, Owner: Key + Copy + Owned, Time: Timeline>(
   map: TenureMap<Label, Owner, Time>,
   rest: Time.Length,
@@ -55,16 +103,23 @@ pub fn reloaded<Label: Key + Copy + Owned, Owner: Key + Copy + Owned, Time: Time
     result.pairs(label, owner, tick) == map.pairs(label, owner, tick)
   }
 
-  loaded_from(map.pairings(), rest, map)
+  var loaded = TenureMap<Label, Owner, Time>.new(rest)
+  load_pairings(edit loaded, map.pairings(), map)
+  loaded
 }
 
-// The same for a map's pairings in any order, as a database might give them back.
-fn loaded_from<Label: Key + Copy + Owned, Owner: Key + Copy + Owned, Time: Timeline>(
+// Enters a map's pairings in one that has none. They can be in any order, as a database might give
+// them back.
+fn load_pairings<Label: Key + Copy + Owned, Owner: Key + Copy + Owned, Time: Timeline>(
+  edit loaded: TenureMap<Label, Owner, Time>,
   saved: [Pairing<Label, Owner, Time>],
-  rest: Time.Length,
   map: TenureMap<Label, Owner, Time>,
-) -> TenureMap<Label, Owner, Time> fails Refusal<Label, Owner, Time> {
-  require Time.ticks_in(rest) == map.rest_ticks
+) fails Refusal<Label, Owner, Time> {
+  proved require has_rules_from(loaded, map)
+  proved require every label: Label, owner: Owner, tick: Int {
+    not loaded.pairs(label, owner, tick)
+  }
+
   proved require every held in saved { map.holds(held) }
   proved require saved.all_distinct(held => (held.label, held.start.tick()))
   proved require every label: Label, owner: Owner, tick: Int {
@@ -76,12 +131,14 @@ fn loaded_from<Label: Key + Copy + Owned, Owner: Key + Copy + Owned, Time: Timel
   }
 
   claim succeeds and every label: Label, owner: Owner, tick: Int {
-    result.pairs(label, owner, tick) == map.pairs(label, owner, tick)
+    loaded.pairs(label, owner, tick) == map.pairs(label, owner, tick)
   }
 
-  var loaded = TenureMap<Label, Owner, Time>.new(rest)
+  claim differs_only_in_pairings(loaded, old loaded)
+
+  spec before = loaded
   for at, next in saved {
-    invariant every label: Label { loaded.retired_at(label) is none }
+    invariant differs_only_in_pairings(loaded, before)
     invariant every label: Label, owner: Owner, tick: Int {
       loaded.pairs(label, owner, tick) == any held in saved[..at] {
         held.label == label and held.owner == owner and overlaps(held, tick, tick)
@@ -100,8 +157,26 @@ fn loaded_from<Label: Key + Copy + Owned, Owner: Key + Copy + Owned, Time: Timel
 
     loaded.pair(next.label, next.owner, next.start, next.end)
   }
+}
 
-  loaded
+// Whether a map has another's rest, and no retirement that the other doesn't.
+spec fn has_rules_from<Label: Key + Copy + Owned, Owner: Key + Copy + Owned, Time: Timeline>(
+  loaded: TenureMap<Label, Owner, Time>,
+  map: TenureMap<Label, Owner, Time>,
+) -> Bool {
+  loaded.rest_ticks == map.rest_ticks and every label: Label {
+    loaded.retired_at(label) is none
+      or loaded.retired_at(label)?.tick() == map.retired_at(label)?.tick()
+  }
+}
+
+spec fn differs_only_in_pairings<Label: Key + Copy + Owned, Owner: Key + Copy + Owned, Time: Timeline>(
+  one: TenureMap<Label, Owner, Time>,
+  other: TenureMap<Label, Owner, Time>,
+) -> Bool {
+  identical(one.rest, other.rest)
+    and one.stock() == other.stock()
+    and every label: Label { identical(one.retired_at(label), other.retired_at(label)) }
 }
 
 // Part of a map has no cause to refuse one of the map's other pairings.
@@ -111,8 +186,7 @@ proof fn nothing_refuses<Label: Key + Copy + Owned, Owner: Key + Copy + Owned, T
   next: Pairing<Label, Owner, Time>,
   refusal: Refusal<Label, Owner, Time>,
 ) {
-  require loaded.rest_ticks == map.rest_ticks, map.holds(next)
-  require loaded.retired_at(next.label) is none
+  require has_rules_from(loaded, map), map.holds(next)
   require every label: Label, owner: Owner, tick: Int {
     if loaded.pairs(label, owner, tick) { map.pairs(label, owner, tick) }
   }
@@ -122,6 +196,8 @@ proof fn nothing_refuses<Label: Key + Copy + Owned, Owner: Key + Copy + Owned, T
   }
 
   claim not loaded.is_cause(refusal, next.label, next.owner, next.start.tick(), last_tick(next.end))
+
+  prove map.pairs(next.label, next.owner, last_tick(next.end))
 
   if refusal.obstacle() is some(held) and loaded.holds(held) {
     // Any conflict shows at an end of one of the two pairings.
