@@ -24,6 +24,12 @@ fn main() {
   badges.pair(41, "Di", day("2026-04-01")) catch refusal {
     Console.print("{refusal}")  // the label is taken: Cy has 41 from 2026-03-17 onward
   }
+
+  // Given a stock, the map picks the badge.
+  for number in 41..=43 { badges.add_to_stock(number) }
+  issued = badges.issue("Di", day("2026-04-01"))
+  replacement = badges.replace(issued, at: day("2026-05-04"))
+  Console.print("Di lost {issued}, and has {replacement}")  // Di lost 42, and has 43
 }
 ```
 demo/main.stet is a longer example. To build it, run `stet build demo/main.stet -o tmp/demo`.
@@ -116,17 +122,25 @@ Labels and owners can be of any type that could be a Map's key. Times can be `Da
 
 A lookup is a hash lookup and a binary search of one history. A million handovers, with lookups of each, took about half a second and 200 MB with Ints. Entering a pairing moves the later ones of its label and its owner, so load very long histories oldest first, as `pairings()` gives them. In reverse the time is quadratic: 100,000 pairings of a single label took 3.5 seconds, and 400,000 took 80.
 
+`free_labels`, `issue` and `replace` search each stocked label's history in the same way, and sort the free ones. With 10,000 labels and two million pairings, each took about 2 ms, even when it was refused.
+
 ## What's proved
 - A label never has two owners at once, an owner never has two labels, and the two lookups always agree.
 - Two different owners of a label are always at least the rest period apart.
-- A change that's accepted adds and ends exactly the periods described above, and leaves all other history alone.
+- Nobody has a label at or after its retirement.
+- A change that's accepted adds and ends exactly the periods described above, and leaves all other history alone. Only `retire`, `replace` and `reinstate` change a retirement, and just their own label's. Retiring twice keeps the earlier time.
+- The stock changes only when a label is added, keeps its order, and has no label twice. The rest never changes.
+- The free labels are exactly the stocked ones that `pair` would accept, once each and in the order above. An issue gives the first of them, and is refused only if there's none or the list is refused.
+- The start in `:none_free` is the earliest later one that has a free label. It's none only if there's no such start, or it would be past the last time that there is.
+- After a replacement the lost label is retired, and its owner has the first free label, a different one, for all the time that they had left.
 - An empty period is refused. After a handover the new owner has the label once it has rested, and after a swap each owner has the other's.
 - A change that's refused changes nothing, and the reason that it gives is true. An obstacle really does conflict, and is shown with the whole of its period and no more.
-- If several pairings are in the way, the one that's named is the first in the order that NOTES.md gives.
+- If a retirement or several pairings are in the way, what's named is the first in the order that NOTES.md gives. A refused retirement, list or issue names the earliest pairing in its way.
 - `possible_owners` and `possible_labels` list exactly those that were paired during the span, once each.
 - A label's or an owner's history is true, complete and in order, and no two of its periods of the same pair touch.
 - `pairings()` lists every pairing, whole, once and oldest first, and nothing else. If you `pair` them, in any order, in a new map with the same rest, none is refused, and it has just the same pairings.
-- A list of pairings is read back from JSON just as it was written, with Int labels, Text owners, and Dates, Moments or Ints.
+- A map that's rebuilt from its rest, stock, retirements and pairings, in the steps that `load` takes above, refuses nothing and has just the same four.
+- A list of pairings or of retirements is read back from JSON just as it was written, with Int labels, Text owners, and Dates, Moments or Ints.
 - Dates, Moments and Ints come back as they went in, are kept in their natural order, and rest for just as long as you asked.
 
 ### Where the proofs stop
@@ -136,11 +150,12 @@ A lookup is a hash lookup and a binary search of one history. A million handover
 
 ## What's only tested
 - The exact words of each `Refusal` and of `BackwardSpan`.
-- The exact JSON that pairings are saved as.
+- The exact JSON that a map is saved as, and the trip through JSON of the whole `Saved` record, with its rest and stock.
 - The order of possible owners and labels.
-- Which refusal is given if one with no obstacle applies along with another, as when a handover is to the same owner and for an empty period.
+- Which refusal a handover or a swap gives if one that names no pairing or retirement applies along with another, as when a handover is to the same owner and for an empty period.
 - The changes, their refusals and the lookups are also compared with a day-by-day model (tests/model.tests), and a million pairings are run through a built program (test/large.stet). That checks their answers.
-- That long histories of many shapes are entered oldest first, and loaded again, in at most 15 times as long as an ordinary one takes (test/growth.stet). The figures above were measured by hand.
+- That long histories of many shapes are entered oldest first, and loaded again, in at most 15 times as long as an ordinary one takes (test/growth.stet).
+- That with two million pairings, listing, issuing and replacing take under 50 ms from 10,000 labels, and under 0.2 ms from 20 (test/issuing.stet). The figures above were measured by hand.
 
 ## What's checked at run time
 Three things panic if they're false: the rest isn't negative, a stored start or end converts back to a time (which only a faulty `Timeline` of your own could break), and a pairing that's being ended has a history.

@@ -2,6 +2,7 @@
 // such as badge numbers, phone extensions and radio tags. It's one-to-one at every moment.
 //
 // A period includes its start, and not its end. A change that's refused changes nothing.
+// The calls that choose a label from a stock are in stock.stet.
 
 pub module
 
