@@ -204,8 +204,6 @@ proof fn nothing_refuses<Label: Key + Copy + Owned, Owner: Key + Copy + Owned, T
     (first, last) = (next.start.tick(), last_tick(next.end))
     (held_first, held_last) = (held.start.tick(), last_tick(held.end))
     prove map.pairs(next.label, next.owner, first) and map.pairs(next.label, next.owner, last)
-    prove loaded.pairs(held.label, held.owner, held_first)
-      and loaded.pairs(held.label, held.owner, held_last)
     prove map.pairs(held.label, held.owner, held_first)
       and map.pairs(held.label, held.owner, held_last)
     if overlaps(held, first, last) {

@@ -17,7 +17,6 @@ proof fn groups_stay_distinct<Group: Exact + Equal, Item: Exact>(
   if groups.last() is some(last) {
     earlier = groups[..groups.size - 1]
     groups_stay_distinct(earlier, items_of, key)
-    prove every item in earlier.flat_map(items_of) { key(item).0 != last }
     prove identical(groups.flat_map(items_of), earlier.flat_map(items_of) + items_of(last))
   }
 }
@@ -37,8 +36,6 @@ proof fn causes_leave_no_room<Label: Key + Copy + Owned, Owner: Key + Copy + Own
   if map.is_cause(refusal, label, owner, span.first, span.last)
       and refusal.obstacle() is some(held) {
     nearest = max(held.start.tick(), min(span.first, last_tick(held.end)))
-    request = Request { label, owner, first: span.first, last: span.last }
     prove map.pairs(held.label, held.owner, nearest)
-    prove map.blocks(request, held.label, held.owner, nearest)
   }
 }
