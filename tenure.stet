@@ -192,6 +192,13 @@ pub fn TenureMap.pairings(self) -> List<Pairing<Label, Owner, Time>> {
     )
   }
 
+  // Without this step, the next one takes a long search.
+  prove every label in @labels.names() {
+    every held in @label_history(label) {
+      any listed in all { identical(listed, held) }
+    }
+  }
+
   prove every label: Label, owner: Owner, tick: Int {
     if @pairs(label, owner, tick) {
       any held in all {
