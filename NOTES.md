@@ -1,9 +1,10 @@
 # Notes
 
 ## Open questions
-- **In a swap, does a retirement in the second half outrank a pairing that blocks the first?** The
-  ticket ranks it just before "label taken", and a swap has always checked one owner in full and
-  then the other. We keep that, so the first owner's obstacle is named.
+- **Should one call be able to correct several pairings?** If "ann" has a label twice, less than a
+  rest period apart, correcting either one to "Ann" would leave two owners with no rest between
+  them. We keep rule 3, so both are refused. The desk has to withdraw one, correct the other, and
+  enter the first again.
 
 ## Rules that must always hold
 1. A label never has two owners at once, and an owner never has two labels.
@@ -18,6 +19,8 @@
 9. The free labels are exactly the stocked ones that the map would accept, and an issue fails for
    want of a label only when none is free.
 10. A map that's saved and loaded again gives the same answers.
+11. An accepted correction changes whose that one pairing is, and nothing about when any label was
+    in use.
 
 ## Other rules
 - If several things are in the way, one is named. The label's retirement comes first, then its
@@ -31,6 +34,9 @@
   stay, and may be obstacles.
 - A pairing that any change ends at its very start is removed, as if it had never been. A handover
   or a swap still waits out the rest period then.
+- A correction that isn't "not held" or "same owner" is refused just as the corrected pairing would
+  be if the mistaken one had never been entered. So the mistaken owner's other pairings of the label
+  can be in its way. It never moves a date to make room.
 - A pairing that would run into its label's retirement is refused, and not cut short. So one with
   no end is refused, however far off the retirement is.
 - A retired label keeps its place in the stock, and is still free for periods that end by then.
