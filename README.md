@@ -44,6 +44,7 @@ A pairing includes its start and not its end. With no end, it goes on for good.
 | `release(label, at)` | Ends the pairing that the label has at that time. To withdraw a mistaken pairing, release it at its start. If it was joined to a later period of the same pair, **that goes too**, so `pair` that one again. |
 | `hand_over(label, to, at, end)` | Releases the label, and pairs it with a new owner **once it has rested**. `end` is optional. Returns the new start. |
 | `swap(one, other, at)` | Releases two labels, and gives each to the other's owner **once they have rested**. Each owner keeps the end that they had. Returns the new start. |
+| `correct(label, at, to)` | Puts **the whole** of the pairing that the label has at that time under another owner, with the same dates. Returns the owner that it was under. See below for when it's refused. |
 | `retire(label, at)` | Takes any label out of use from that time, and ends the pairing that it has then, as a release does. It's refused as `:label_taken` if the label has a later one. Retiring again keeps the earlier time. Earlier history can still be entered. |
 | `reinstate(label)` | Lifts the label's retirement, if it has one. It brings back no pairing. |
 | `retired_at(label)` | Returns the time of the label's retirement, or none. |
@@ -73,10 +74,16 @@ A change that's refused changes nothing, and fails with a `Refusal`. Print it fo
 | `:too_close_before(pairing)` | The label couldn't rest before a later owner. |
 | `:retired(label, at)` | Somebody would have the label at or after its retirement. This is named before any pairing. |
 | `:empty_period` | A new pairing wouldn't start before its end, as when an owner's time runs out during a swap's rest. |
-| `:not_held(label)` | Nobody has the label that was to be given up. |
-| `:same_owner(owner)` | A handover is to the label's own owner, or a swap is of a label with itself. |
+| `:not_held(label)` | Nobody has the label that was to be given up or corrected. |
+| `:same_owner(owner)` | A handover or a correction is to the label's own owner, or a swap is of a label with itself. |
 | `:out_of_time` | The rest would run past the last time that there is, such as the year 9999. |
 | `:none_free(start)` | No stocked label is free. `start` is the earliest later one at which an issue with the same owner and end would succeed, or none if there's no such start. |
+
+## Correcting an owner
+`badges.correct(41, at: day("2026-02-01"), to: "Anne")` mends a pairing that was entered under the wrong person or a misspelled name. Any time within the pairing will do, and the label may be unstocked or retired since.
+- It's refused as `:not_held`, as `:same_owner`, or as `:owner_taken` if the right owner has another label at any time in the pairing.
+- The mistaken owner's other pairings stay theirs. If one is of the same label and less than a rest period away, the correction is refused as `:too_soon_after` or `:too_close_before`. If both are mistaken, withdraw one, correct the other, and `pair` the first again.
+- Periods that have been joined are one pairing, and are corrected together. With no rest, a corrected pairing joins any that it touches of the same pair, so **correcting it back would take those too**.
 
 ## Saving a map
 A map is its rest, its stock, its retirements and its pairings. Save all four, and the map that you load gives the same answers.

@@ -35,9 +35,9 @@ pub type Refusal<Label, Owner, Time> =
   | too_soon_after(Pairing<Label, Owner, Time>)
   // The label wouldn't have time to rest before this later owner.
   | too_close_before(Pairing<Label, Owner, Time>)
-  // Nobody has this label at the time that it was to be given up.
+  // Nobody has this label at the time that it was to be given up or corrected.
   | not_held(Label)
-  // A handover or a swap would give a label to this owner, who already has it.
+  // A handover, a swap or a correction would give a label to this owner, who already has it.
   | same_owner(Owner)
   // The rest period would run past the last time that there is, such as the year 9999.
   | out_of_time

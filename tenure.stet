@@ -382,6 +382,20 @@ pub fn TenureMap.swap(edit self, one: Label, other: Label, at: Time) -> Time
   start
 }
 
+// Puts the whole of the pairing that a label has at a time under another owner, and returns the
+// owner that it was under. Its dates stay, so it's refused if the new owner has another label
+// during it, or if the label wouldn't have rested between it and another of the old owner's.
+pub fn TenureMap.correct(edit self, label: Label, at: Time, to: Owner) -> Owner
+    fails Refusal<Label, Owner, Time> {
+  mistake = copy (@labels.stint_at(label, at.tick()) else fail :not_held(label))
+  if mistake.partner == to { fail :same_owner(to) }
+  @check_room(label, to, mistake.span, Release { labels: [label], tick: mistake.span.first })
+
+  @erase(label, mistake.partner, mistake.span)
+  @record(label, to, mistake.span)
+  mistake.partner
+}
+
 // Takes a label out of use from a time on, and ends the pairing that it has then, as `release`
 // does. It's refused if the label has a later pairing. One that's retired twice keeps the earlier
 // time.
@@ -476,7 +490,13 @@ fn TenureMap.rested_from(self, tick: Int) -> Time fails Refusal<Label, Owner, Ti
 // same change is about to end, so that all of its checks can come before any edit.
 fn TenureMap.check_room(self, label: Label, owner: Owner, span: Span, release: Release<Label>)
     fails Refusal<Label, Owner, Time> {
-  proved require release.labels.is_empty() or release.tick + @rest_ticks <= span.first
+  // A pairing that's being ended has time to rest, or else none of it will be left.
+  proved require release.labels.is_empty()
+    or release.tick + @rest_ticks <= span.first
+    or release.tick == span.first and every holder: Owner {
+      not (@pairs(label, holder, span.first - 1) and @pairs(label, holder, span.first))
+    }
+
   spec request = release.request(label, owner, span)
 
   claim if fails refusal {

@@ -52,6 +52,19 @@ test "a map that's saved and loaded gives the same answers" {
   expect loaded.pair(9, "Eve", day(30)) fails :retired(9, at) and at == day(0)
 }
 
+test "the free labels go by a corrected owner, before and after a map is saved and loaded" {
+  var badges = Badges.new(rest: 7)
+  for label in [1, 2, 3] { badges.add_to_stock(label) }
+  badges.pair(2, "Ann", day(0), day(10))
+  expect badges.free_labels("Bob", day(30)) == [1, 3, 2]
+
+  expect badges.correct(2, at: day(5), to: "Bob") == "Ann"
+  for map in [badges, load(save(badges))] {
+    expect map.free_labels("Bob", day(30)) == [2, 1, 3]
+    expect map.free_labels("Ann", day(30)) == [1, 3, 2]
+  }
+}
+
 const lost_badge = `{"rest":7,"stock":[2,1],"retirements":[{"label":1,"at":"2026-01-11"}],`
   + `"pairings":[{"label":1,"owner":"Ann","start":"2026-01-01","end":"2026-01-11"},`
   + `{"label":2,"owner":"Ann","start":"2026-01-11"}]}`
