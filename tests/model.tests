@@ -15,6 +15,7 @@ type Step =
   | release(Tag, Day)
   | hand_over(Tag, Bird, Day, Day?)
   | swap(Tag, Tag, Day)
+  | correct(Tag, Day, Bird)
   | retire(Tag, Day)
   | reinstate(Tag)
   | add_to_stock(Tag)
@@ -75,6 +76,13 @@ fn Diary.strike(edit self, tag: Tag, from: Int) -> (Bird, Int)? {
   (bird, day)
 }
 
+// Strikes out the whole of a pairing, and returns it.
+fn Diary.strike_run(edit self, tag: Tag, day: Int) -> Pairing<Tag, Bird, Int>? {
+  run = @run_of(Line { tag, bird: try @bird_on(tag, day), day })
+  _ = @strike(tag, run.start)
+  run
+}
+
 fn Diary.retire(edit self, tag: Tag, day: Int) {
   _ = @strike(tag, day)
   if not @is_retired(tag, day) { @retired[tag] = day }
@@ -101,6 +109,10 @@ fn Diary.after(self, step: Step) -> Diary? {
       (other_bird, other_end) = try next.strike(other, day)
       next.write(other, bird, day + @rest, end)
         and next.write(one, other_bird, day + @rest, other_end)
+    }
+    :correct(tag, day, to) => {
+      run = try next.strike_run(tag, day)
+      run.owner != to and next.write(tag, to, run.start, run.end)
     }
     :retire(tag, day) => {
       next.retire(tag, day)
@@ -218,6 +230,11 @@ fn Diary.reason_for(self, step: Step) -> Reason? {
       @reason_against(kept.lines, other, bird, day + @rest, end)
         else @reason_against(kept.lines, one, other_bird, day + @rest, other_end)
     }
+    :correct(tag, day, to) => {
+      run = kept.strike_run(tag, day) else return :not_held(tag)
+      if run.owner == to { return :same_owner(to) }
+      @reason_against(kept.lines, tag, to, run.start, run.end else horizon)
+    }
     :retire(tag, day) => @reason_not_to_retire(tag, day)
     :reinstate(_) | :add_to_stock(_) => none
     :issue(bird, start, end) => @reason_not_to_issue(bird, start, end else horizon)
@@ -235,6 +252,11 @@ fn apply(edit tags: Tags, step: Step) {
     :release(tag, day) => tags.release(tag, day)
     :hand_over(tag, to, day, end) => _ = tags.hand_over(tag, to, day, end)
     :swap(one, other, day) => _ = tags.swap(one, other, day)
+    :correct(tag, day, to) => {
+      bird = tags.owner_at(tag, day)
+      mistaken = tags.correct(tag, day, to)
+      expect mistaken == bird
+    }
     :retire(tag, day) => tags.retire(tag, day)
     :reinstate(tag) => tags.reinstate(tag)
     :add_to_stock(tag) => tags.add_to_stock(tag)
@@ -370,6 +392,33 @@ test "every possible handover and swap agrees with the diary" {
   for step in steps {
     var changed_tags = copy tags, changed_diary = copy diary
     expect_same_step(edit changed_tags, edit changed_diary, step)
+  }
+}
+
+// Random corrections seldom meet a neighbor, so here each tag has several. With no rest, the last
+// two steps are accepted too, and make pairings that touch.
+test "every possible correction agrees with the diary" {
+  (tags, diary) = play(each(0, 1, 2), [
+    :add_to_stock(:green),
+    :add_to_stock(:red),
+    :pair(:red, :kite, 0, 2),
+    :pair(:red, :kite, 3, 5),
+    :pair(:red, :owl, 7, 8),
+    :pair(:red, :owl, 10, none),
+    :pair(:green, :owl, 1, 4),
+    :pair(:green, :tern, 6, 9),
+    :retire(:green, 9),
+    :pair(:red, :tern, 2, 3),
+    :pair(:red, :kite, 8, 10),
+  ])
+
+  bird = each(Bird.all)
+  for tag in Tag.all {
+    for day in 0..=11 {
+      var changed_tags = copy tags, changed_diary = copy diary
+      expect_same_step(edit changed_tags, edit changed_diary, :correct(tag, day, bird))
+      expect_same_free_tags(changed_tags, changed_diary, bird, 5, 6)
+    }
   }
 }
 
