@@ -33,6 +33,22 @@ fn run(label_count: Int, rounds: Int) {
 
   check(tags.pairings().size == label_count * rounds, "pairings")
   Console.print("{label_count.with_noun("label", "labels")}: {Clock.monotonic() - started}")
+  correct(edit tags, label_count, rounds, round: 0)
+  correct(edit tags, label_count, rounds, round: rounds - 1)
+}
+
+// Puts each label's pairing of one round under a new owner. The earliest round has most to move.
+fn correct(edit tags: Tags, label_count: Int, rounds: Int, round: Int) {
+  started = Clock.monotonic()
+  for label in 0..label_count {
+    mistaken = round * label_count + label
+    right = rounds * label_count + mistaken
+    check(tags.correct(label, at: round * 10 + 9, to: right) == mistaken, "correct")
+    check(tags.label_at(right, round * 10 + 2) == label, "the right owner")
+    check(tags.owner_history(mistaken).is_empty(), "the mistaken owner")
+  }
+
+  Console.print("  correcting round {round}: {Clock.monotonic() - started}")
 }
 
 fn main() {
