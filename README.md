@@ -129,6 +129,8 @@ Labels and owners can be of any type that could be a Map's key. Times can be `Da
 
 A lookup is a hash lookup and a binary search of one history. A million handovers, with lookups of each, took about half a second and 200 MB with Ints. Entering a pairing moves the later ones of its label and its owner, so load very long histories oldest first, as `pairings()` gives them. In reverse the time is quadratic: 100,000 pairings of a single label took 3.5 seconds, and 400,000 took 80.
 
+A correction moves the later pairings of its label and both owners in the same way. For the oldest of one label's million pairings that took about 4 ms, and for the newest about 0.01 ms.
+
 `free_labels`, `issue` and `replace` search each stocked label's history in the same way, and sort the free ones. With 10,000 labels and two million pairings, each took about 2 ms, even when it was refused.
 
 ## What's proved
@@ -141,6 +143,7 @@ A lookup is a hash lookup and a binary search of one history. A million handover
 - The start in `:none_free` is the earliest later one that has a free label. It's none only if there's no such start, or it would be past the last time that there is.
 - After a replacement the lost label is retired, and its owner has the first free label, a different one, for all the time that they had left.
 - An empty period is refused. After a handover the new owner has the label once it has rested, and after a swap each owner has the other's.
+- A correction puts the whole of that one pairing under the new owner, returns the old one, and changes nothing about when any label was in use. It's refused only as `:not_held`, as `:same_owner`, or for a different pairing that's really in its way, in that order.
 - A change that's refused changes nothing, and the reason that it gives is true. An obstacle really does conflict, and is shown with the whole of its period and no more.
 - If a retirement or several pairings are in the way, what's named is the first in the order that NOTES.md gives. A refused retirement, list or issue names the earliest pairing in its way.
 - `possible_owners` and `possible_labels` list exactly those that were paired during the span, once each.

@@ -64,6 +64,7 @@ internal fn Side.during(self, name: Name, span: Span) -> [Stint<Partner>] {
 
 internal fn Side.stint_at(self, name: Name, tick: Int) -> read Stint<Partner>? {
   claim every partner: Partner { @has(name, partner, tick) == (result?.partner == partner) }
+  claim if result is some(stint) { @has_stint(name, stint) and stint.span.has(tick) }
 
   @during(name, Span { first: tick, last: tick }).first()
 }

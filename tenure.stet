@@ -387,12 +387,36 @@ pub fn TenureMap.swap(edit self, one: Label, other: Label, at: Time) -> Time
 // during it, or if the label wouldn't have rested between it and another of the old owner's.
 pub fn TenureMap.correct(edit self, label: Label, at: Time, to: Owner) -> Owner
     fails Refusal<Label, Owner, Time> {
+  claim if fails { identical(self, old self) }
+  claim if fails refusal { (old self).stops_correction(refusal, label, at, to) }
+  claim if succeeds { (old self).pairs(label, result, at.tick()) and result != to }
+  claim if succeeds {
+    every any_label: Label, owner: Owner, tick: Int {
+      spec is_corrected = any_label == label
+        and (old self).keeps(label, result, min(at.tick(), tick), max(at.tick(), tick))
+      @pairs(any_label, owner, tick)
+        == if is_corrected { owner == to } else { (old self).pairs(any_label, owner, tick) }
+    }
+  }
+
+  // No old record loses its owner, and none gains one that had none.
+  claim every any_label: Label, tick: Int {
+    @is_in_use(any_label, tick) == (old self).is_in_use(any_label, tick)
+  }
+
   mistake = copy (@labels.stint_at(label, at.tick()) else fail :not_held(label))
   if mistake.partner == to { fail :same_owner(to) }
+
+  // Without this step, showing that none of the pairing will be left takes a long search.
+  prove @pairs(label, mistake.partner, mistake.span.first)
   @check_room(label, to, mistake.span, Release { labels: [label], tick: mistake.span.first })
 
   @erase(label, mistake.partner, mistake.span)
   @record(label, to, mistake.span)
+  prove every owner: Owner, tick: Int {
+    if mistake.span.has(tick) and (old self).pairs(label, owner, tick) { @pairs(label, to, tick) }
+  }
+
   mistake.partner
 }
 
@@ -626,6 +650,11 @@ pub spec fn TenureMap.keeps(self, label: Label, owner: Owner, first: Int, last: 
   }
 }
 
+// Whether anybody has a label at a tick.
+pub spec fn TenureMap.is_in_use(self, label: Label, tick: Int) -> Bool {
+  any owner: Owner { @pairs(label, owner, tick) }
+}
+
 // A new pairing for the ticks first..=last, and any labels that the same change releases at a tick.
 pub spec data Request<Label, Owner> {
   label: Label,
@@ -739,6 +768,30 @@ pub spec fn TenureMap.stops_swap(
   tail = @labels.tail_from(given, at.tick()) else return refusal == :not_held(given)
   @stops_handover(refusal, wanted, tail.partner, at, tail.span.last)
     and not blames(refusal, [given], at.tick())
+}
+
+// Whether a refusal is the first true reason not to put a label's pairing under another owner. That
+// pairing is never its own obstacle.
+pub spec fn TenureMap.stops_correction(
+  self,
+  refusal: Refusal<Label, Owner, Time>,
+  label: Label,
+  at: Time,
+  to: Owner,
+) -> Bool {
+  mistake = @labels.stint_at(label, at.tick()) else return refusal == :not_held(label)
+  if mistake.partner == to { return refusal == :same_owner(to) }
+  (first, last) = (mistake.span.first, mistake.span.last)
+  @is_cause(refusal, label, to, first, last)
+    and not blames(refusal, [label], first)
+    and @names_first(refusal, Request {
+      label,
+      owner: to,
+      first,
+      last,
+      released: [label],
+      at: first,
+    })
 }
 
 // Whether none of a label's pairings starts after a tick.
