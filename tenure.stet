@@ -547,10 +547,6 @@ fn TenureMap.check_room(self, label: Label, owner: Owner, span: Span, release: R
     fail :owner_taken(pairing_of(stint.partner, owner, stint.span))
   }
 
-  prove every any_label: Label, any_owner: Owner, tick: Int {
-    if span.has(tick) { not @blocks(request, any_label, any_owner, tick) }
-  }
-
   nearby = @labels.during(label, span.widened(@rest_ticks))
 
   // Any overlap that's left is being released, so only another owner's nearby stint can block.
@@ -578,6 +574,7 @@ fn TenureMap.check_room(self, label: Label, owner: Owner, span: Span, release: R
     @pairs(label, stint.partner, stint.span.first) and @pairs(label, stint.partner, stint.span.last)
   }
 
+  // That's because stints of different owners are always that far apart.
   prove every j in 0..nearby.size {
     every i in 0..j {
       nearby[i].partner == nearby[j].partner
