@@ -140,32 +140,35 @@ A correction moves the later pairings of its label and both owners in the same w
 - A change that's accepted adds and ends exactly the periods described above, and leaves all other history alone. Only `retire`, `replace` and `reinstate` change a retirement, and just their own label's. Retiring twice keeps the earlier time.
 - The stock changes only when a label is added, keeps its order, and has no label twice. The rest never changes.
 - The free labels are exactly the stocked ones that `pair` would accept, once each and in the order above. An issue gives the first of them, and is refused only if there's none or the list is refused.
-- The start in `:none_free` is the earliest later one that has a free label. It's none only if there's no such start, or it would be past the last time that there is.
+- When no label is free, `:none_free` gives the earliest later start that would get one. It gives none only if no later start would.
 - After a replacement the lost label is retired, and its owner has the first free label, a different one, for all the time that they had left.
 - An empty period is refused. After a handover the new owner has the label once it has rested, and after a swap each owner has the other's.
 - A correction puts the whole of that one pairing under the new owner, returns the old one, and changes nothing about when any label was in use. It's refused only as `:not_held`, as `:same_owner`, or for a different pairing that's really in its way, in that order.
 - A change that's refused changes nothing, and the reason that it gives is true. An obstacle really does conflict, and is shown with the whole of its period and no more.
-- If a retirement or several pairings are in the way, what's named is the first in the order that NOTES.md gives. A refused retirement, list or issue names the earliest pairing in its way.
+- If several things are in the way, the refusal names the first in the order that NOTES.md gives. When `retire`, `free_labels` or `issue` names a pairing, it's the earliest one in the way.
 - `possible_owners` and `possible_labels` list exactly those that were paired during the span, once each.
 - A label's or an owner's history is true, complete and in order, and no two of its periods of the same pair touch.
 - `pairings()` lists every pairing, whole, once and oldest first, and nothing else. If you `pair` them, in any order, in a new map with the same rest, none is refused, and it has just the same pairings.
-- A map that's rebuilt from its rest, stock, retirements and pairings, in the steps that `load` takes above, refuses nothing and has just the same four.
-- A list of pairings or of retirements is read back from JSON just as it was written, with Int labels, Text owners, and Dates, Moments or Ints.
+- If you rebuild a map in the steps that `load` takes above, nothing is refused, and it has the same rest, stock, retirements and pairings.
+- A list of pairings or of retirements is read back from JSON just as it was written, with Int labels, Text owners, and Dates, Moments or Ints. That's proved for `json.try_decode`. The strict reader that `load` uses is only tested.
 - Dates, Moments and Ints come back as they went in, are kept in their natural order, and rest for just as long as you asked.
 
 ### Where the proofs stop
-- They cover any `Timeline`, but are run with Int labels, and with Int and Text owners. The code only hashes, compares and copies those, and some other types are tested.
-- They count time in ticks. With a `Timeline` of your own, it's up to you that its ticks follow its times, and that `ticks_in` is right. If two of its times share a tick, the map takes them for the same time, and nothing warns you.
+- They cover any kind of time, but only Int labels, and Int or Text owners. The code just hashes, compares and copies labels and owners, and some other types are tested.
+- The map counts time in whole steps, called ticks: days for Dates, and microseconds for Moments. With a `Timeline` of your own, it's up to you to give later times larger ticks, and to have `ticks_in` convert the rest correctly. If two times share a tick, the map takes them for the same time, and nothing warns you.
 - They're about calls that return, and say nothing of time or memory.
 
 ## What's only tested
 - The exact words of each `Refusal` and of `BackwardSpan`.
-- The exact JSON that a map is saved as, and the trip through JSON of the whole `Saved` record, with its rest and stock.
+- The exact JSON that a map is saved as, and that `load` reads back the text that `save` wrote.
 - The order of possible owners and labels.
-- Which refusal a handover or a swap gives if one that names no pairing or retirement applies along with another, as when a handover is to the same owner and for an empty period.
-- The changes, their refusals and the lookups are also compared with a day-by-day model (tests/model.tests), and a million pairings are run through a built program (test/large.stet). That checks their answers.
+- Which reason a handover or a swap gives when it has several, and one of them is `:not_held`, `:same_owner`, `:out_of_time` or `:empty_period`.
+- The changes, their refusals and the lookups are also compared with a day-by-day model (tests/model.tests), and the answers for a million pairings are checked in a built program (test/large.stet).
 - That long histories of many shapes are entered oldest first, and loaded again, in at most 15 times as long as an ordinary one takes (test/growth.stet).
 - That with two million pairings, listing, issuing and replacing take under 50 ms from 10,000 labels, and under 0.2 ms from 20 (test/issuing.stet). The figures above were measured by hand.
 
 ## What's checked at run time
-Three things panic if they're false: the rest isn't negative, a stored start or end converts back to a time (which only a faulty `Timeline` of your own could break), and a pairing that's being ended has a history.
+The map panics in three cases:
+- The rest is negative, even if it came from a saved file.
+- A faulty `Timeline` of your own can't turn a stored tick back into a time.
+- A pairing is being ended, but its label or owner has no history, which would be a bug in this package.
