@@ -1,0 +1,36 @@
+# Makes a separate program that adds the package, for the script that sources this. A release of the
+# package's own programs can pass while every user's fails, so only such a program shows that.
+#
+# The programs beside this end in .txt, since they only compile once they're copied there.
+
+package=$PWD
+importers=$package/test/importers
+work=$(mktemp -d)
+trap 'rm -rf "$work"' EXIT
+
+stet new "$work/app" tool > /dev/null
+cd "$work/app"
+rm src/*
+stet add "$package" local/tenure
+
+# Prints the Stet example that's under a heading of README.md.
+readme_example() {
+  awk -v heading="$1" '
+    $0 == heading { is_under = 1 }
+    is_inside && /^```/ { exit }
+    is_inside { print }
+    is_under && /^```stet/ { is_inside = 1 }
+  ' "$package/README.md"
+}
+
+# Releases the program on standard input, and checks that it prints just what its ordinary build
+# does. What it printed is left in released.txt.
+release() {
+  echo "Releasing $1"
+  cat > src/main.stet
+  stet release
+  out/main > released.txt
+  stet build
+  tmp/main > built.txt
+  diff built.txt released.txt
+}
