@@ -3,6 +3,10 @@
 set -eu
 . test/importers/app.sh
 
+# No guard may need the package's claims to rule it out, since a user's release can't count on them.
+stet check -v "$package/tenure.stet" > guards.txt 2>&1
+grep "didn't try [0-9]* claims, which" guards.txt || { cat guards.txt; exit 1; }
+
 readme_example '# tenure' | release "README.md's first example"
 diff - released.txt <<'END'
 2026-03-17
@@ -20,3 +24,10 @@ fn main() {
   badges.pair(1, "Ann", 0)
 }
 END
+
+for call in $(sed -n 's/^pub fn [A-Za-z]*\.\([a-z_]*\).*/\1/p' "$package"/*.stet); do
+  grep -q "\.$call(" "$importers/every_call.txt" || { echo "Add $call to every_call.txt"; exit 1; }
+done
+
+cp "$importers/every_call.txt" src/every_call.stet
+release "every call, on three maps" < "$importers/three_maps.txt"
