@@ -60,8 +60,8 @@ fn History.locate(self, span: Span) -> (Int, Int) {
   claim every i, stint in @stints { (i < result.1) == (stint.span.first <= span.last) }
 
   from = @stints.partition_point(stint => stint.span.last < span.first)
-  to = @stints.partition_point(stint => stint.span.first <= span.last)
-  (from, to)
+  count = @stints[from..].partition_point(stint => stint.span.first <= span.last)
+  (from, from + count)
 }
 
 // Fills a vacant span, and joins it to any stint of the same partner that it touches.
@@ -77,9 +77,9 @@ internal fn History.add(edit self, partner: Partner, span: Span) {
 
   (at, _) = @locate(span)
   joins_previous =
-    at > 0 and @stints[at - 1].partner == partner and @stints[at - 1].span.last + 1 == span.first
+    at > 0 and @stints[at - 1].partner == partner and @stints[at - 1].span.runs_into(span)
   joins_next =
-    at < @stints.size and @stints[at].partner == partner and span.last + 1 == @stints[at].span.first
+    at < @stints.size and @stints[at].partner == partner and span.runs_into(@stints[at].span)
 
   if joins_previous and joins_next {
     next = @stints.remove(at)
@@ -102,7 +102,7 @@ internal fn History.tail_from(self, first: Int) -> Stint<Partner>? {
   }
 
   stint = try @during(Span { first, last: first }).first()
-  Stint { partner: stint.partner, span: Span { first, last: stint.span.last } }
+  Stint { partner: stint.partner, span: try stint.span.with_first(first) }
 }
 
 // Removes the end of a stint, which may be all of it.
@@ -112,12 +112,13 @@ internal fn History.remove_tail(edit self, partner: Partner, span: Span) {
     @has(other, tick) == ((old self).has(other, tick) and not (other == partner and span.has(tick)))
   }
 
-  (at, _) = @locate(span)
+  (from, to) = @locate(span)
   prove @has(partner, span.first)
-  prove not @has(partner, @stints[at].span.last + 1)
-  if @stints[at].span.first < span.first {
-    @stints[at].span.last = span.first - 1
+  prove not @has(partner, @stints[from].span.last + 1)
+  prove to == from + 1
+  if from < to and @stints[from].span.first < span.first {
+    @stints[from].span.last = span.first - 1
   } else {
-    _ = @stints.remove(at)
+    @stints.remove_range(from, to)
   }
 }

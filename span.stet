@@ -8,6 +8,11 @@ internal fn Span.overlaps(self, other: Span) -> Bool {
   @first <= other.last and other.first <= @last
 }
 
+// Whether another span starts on the very tick after this one ends.
+internal fn Span.runs_into(self, next: Span) -> Bool {
+  @last < next.first and @last + 1 == next.first
+}
+
 // Returns all the ticks that are within a margin of this span. There are none beyond Int's range,
 // so stopping there loses nothing.
 internal fn Span.widened(self, margin: Int) -> Span {

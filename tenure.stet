@@ -6,6 +6,8 @@
 
 pub module
 
+// Each guard has to be ruled out by the code around it, and not by a claim, or a program that uses
+// the package may not be released. test/release.sh checks that.
 must only panic explicitly
 
 part stock, proofs/tenure
@@ -75,13 +77,19 @@ pub fn TenureMap.new(rest: Time.Length) -> TenureMap<Label, Owner, Time> {
   claim every label: Label, owner: Owner, tick: Int { not result.pairs(label, owner, tick) }
   claim result.stock().is_empty() and every label: Label { result.retired_at(label) is none }
 
+  // The `require` has ruled this panic out, as the step shows. It's here for the type's `where`,
+  // whose guard can't tell without claims that two calls of `ticks_in` agree.
+  rest_ticks = Time.ticks_in(rest)
+  prove rest_ticks >= 0
+  if rest_ticks < 0 { panic("the rest is negative") }
+
   TenureMap {
     labels: Side.new(),
     owners: Side.new(),
     stocked: Set(),
     retired: Map(),
     rest,
-    rest_ticks: Time.ticks_in(rest),
+    rest_ticks,
   }
 }
 
