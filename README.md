@@ -170,5 +170,5 @@ A correction moves the later pairings of its label and both owners in the same w
 ## What's checked at run time
 The map panics in three cases:
 - The rest is negative, even if it came from a saved file.
-- A faulty `Timeline` of your own can't turn a stored tick back into a time.
+- A faulty `Timeline` of your own can't turn a stored tick back into a time, or turns a tick into a time that has another. That's checked for each time that the map works out.
 - A pairing is being ended, but its label or owner has no history, which would be a bug in this package.

@@ -1,7 +1,7 @@
 // What the map tells its users: pairings, retirements, and the reasons that it refuses a change.
 
 import json { Json }
-import ./timeline { Timeline }
+import ./timeline { Timeline, time_with_tick }
 import ./span { Span }
 
 // The owner has the label from `start` up to, but not including, `end`. With no end, it's for good.
@@ -114,7 +114,7 @@ internal fn pairing_of<Label: Copy, Owner: Copy, Time: Timeline>(
 }
 
 fn time_at<Time: Timeline>(tick: Int) -> Time {
-  Time.from_tick(tick) else panic("each stored start and end came from a time")
+  time_with_tick<Time>(tick) else panic("each stored start and end came from a time")
 }
 
 pub spec fn last_tick<Time: Timeline>(end: Time?) -> Int {

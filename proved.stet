@@ -13,6 +13,13 @@ pub proof fn ticks_lose_nothing(date: Date, moment: Moment, number: Int) {
   claim Int.from_tick(number.tick()) == number
 }
 
+// The map's check of `from_tick` never fails for these kinds of time.
+pub proof fn times_have_the_tick_asked_for(tick: Int) {
+  claim if Date.from_tick(tick) is some(date) { date.tick() == tick }
+  claim if Moment.from_tick(tick) is some(moment) { moment.tick() == tick }
+  claim if Int.from_tick(tick) is some(number) { number.tick() == tick }
+}
+
 pub proof fn ticks_keep_order(date: Date, other_date: Date, moment: Moment, other_moment: Moment) {
   claim (date < other_date) == (date.tick() < other_date.tick())
   claim (moment < other_moment) == (moment.tick() < other_moment.tick())

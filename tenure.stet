@@ -19,7 +19,7 @@ import ./pairing {
 }
 import ./side { Side }
 import ./span { Span }
-import ./timeline { Timeline }
+import ./timeline { Timeline, time_with_tick }
 
 pub type Pairing<Label, Owner, Time> = pairing.Pairing<Label, Owner, Time>
 pub type Retirement<Label, Time> = pairing.Retirement<Label, Time>
@@ -515,7 +515,7 @@ fn TenureMap.tail_from(self, label: Label, first: Int) -> Stint<Owner>
 // Returns the first time that a label can be reused, if it's released at a tick.
 fn TenureMap.rested_from(self, tick: Int) -> Time fails Refusal<Label, Owner, Time> {
   rested = tick.checked_add(@rest_ticks) else fail :out_of_time
-  Time.from_tick(rested) else fail :out_of_time
+  time_with_tick<Time>(rested) else fail :out_of_time
 }
 
 // Fails if a retirement or a stored pairing is in the way of a new one. It overlooks those that the

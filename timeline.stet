@@ -12,11 +12,20 @@ pub trait Timeline: Plain + Equal {
   // Consecutive times have to have consecutive ticks.
   tick(self) -> Int uses nothing
 
-  // Undoes `tick`, or returns none if no time has that tick.
+  // Undoes `tick`, or returns none if no time has that tick. A time with another tick is a panic.
   from_tick(tick: Int) -> Self? uses nothing
-    claim if result is some(found) { found.tick() == tick }
 
   ticks_in(length: Self.Length) -> Int uses nothing
+}
+
+// Returns the time that has a tick, if there is one. The answer is checked here, since a claim on
+// `from_tick` would stop the release of any program whose own Timeline is too hard to prove.
+internal fn time_with_tick<Time: Timeline>(tick: Int) -> Time? {
+  claim if result is some(found) { found.tick() == tick } else { Time.from_tick(tick) is none }
+
+  found = try Time.from_tick(tick)
+  if found.tick() != tick { panic("a Timeline's `from_tick` undoes its `tick`") }
+  found
 }
 
 // A tick is a day, and a length is a number of days.

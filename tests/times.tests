@@ -107,3 +107,21 @@ test "a faulty kind of time panics, and doesn't drop a pairing from the list" {
   badges.pair(7, "Ann", FaultyTime { count: 1 })
   expect tasks.isolated(() => badges.pairings()) fails tasks.StopReport { reason: :panic, .. }
 }
+
+// An odd tick comes back as the time after it.
+data RoundedTime { count: Int }
+
+RoundedTime is Timeline {
+  Length = Int
+
+  fn tick(self) -> Int { @count }
+  fn from_tick(tick: Int) -> RoundedTime? { RoundedTime { count: tick.round_up(2) } }
+  fn ticks_in(length: Int) -> Int { length }
+}
+
+test "a kind of time that gives back the wrong time panics, and doesn't move a date" {
+  sim.allow_panics(1)
+  var badges = TenureMap<Int, Text, RoundedTime>.new(rest: 0)
+  badges.pair(7, "Ann", RoundedTime { count: 1 })
+  expect tasks.isolated(() => badges.pairings()) fails tasks.StopReport { reason: :panic, .. }
+}
