@@ -32,3 +32,4 @@ done
 cp "$importers/every_call.txt" src/every_call.stet
 release "every call, on three maps" < "$importers/three_maps.txt"
 release "every call, with its own kind of time" < "$importers/own_time.txt"
+with_claim own_time.txt | release "the same, with a claim of its own"

@@ -34,3 +34,10 @@ release() {
   tmp/main > built.txt
   diff built.txt released.txt
 }
+
+# Prints a program with a claim added. Any claim at all makes a release prove the map's rules again,
+# for the program's own types.
+with_claim() {
+  cat "$importers/$1"
+  echo 'claim every size: Size { size / 2 <= size }'
+}

@@ -38,5 +38,5 @@ pub fn make_every_call<Label: Key + Copy + Owned + Shown + Json, Owner: Key + Co
   Console.print("{map.possible_owners(one, at(0), none)} {map.possible_labels(cy, none, at(70))}")
   _ = map.possible_owners(one, at(1), at(0)) catch failure { Console.print("{failure}") }
   Console.print("{map.label_history(one)} {map.owner_history(cy)}")
-  Console.print("{json.encode(map.pairings())} {json.encode(map.retirements())}")
+  Console.print("{json.encode_deep(map.pairings())} {json.encode_deep(map.retirements())}")
 }

@@ -1,0 +1,50 @@
+// Uses maps whose labels, owners and times are unlike those that the package is proved with.
+
+import json { Json }
+import time { Date }
+import local/tenure/timeline { Timeline }
+import ./every_call { make_every_call }
+
+type Group is Json = member(u8) | team(List<Group>)
+type Extension = Int where 100 <= it <= 999
+data Tag is Json { site: Text, number: u16? }
+data Hour is Json { count: F64 }
+
+Tag is Shown {
+  fn text(self) -> Text { @site }
+}
+
+Group is Shown {
+  fn text(self) -> Text {
+    json.encode_deep(self) catch _ { "a large team" }
+  }
+}
+
+Hour is Shown {
+  fn text(self) -> Text { "hour {@count}" }
+}
+
+Hour is Timeline {
+  Length = F64
+
+  fn tick(self) -> Int { @count.to_int() else panic("that isn't an hour") }
+  fn from_tick(tick: Int) -> Hour? { Hour { count: F64(try u16.of(tick)) } }
+  fn ticks_in(length: F64) -> Int { length.to_int() else panic("that isn't a rest") }
+}
+
+fn hour(number: Int) -> Hour { Hour { count: F64(number) } }
+
+fn day(number: Int) -> Date {
+  Date { year: 2026, month: 1, day: 1 }.plus_days(number) else panic("the days are near")
+}
+
+fn tag(site: Str) -> Tag { Tag { site, number: none } }
+
+fn main() -> u8 {
+  groups: [Group; 3] = [:member(1), :team([]), :team([:member(1)])]
+  tags = [tag("north"), tag("south"), tag("west")]
+  make_every_call<Group, Tag, Hour>(7.0, groups, tags, hour) catch _ { return 1 }
+  make_every_call<Extension, u64, Date>(7, [101, 102, 103], [4, 5, 6], day) catch _ { return 2 }
+  make_every_call<i128, Tag, Int>(7, [1, 2, 3], tags, number => number) catch _ { return 3 }
+  0
+}
