@@ -166,6 +166,9 @@ A correction moves the later pairings of its label and both owners in the same w
 - The changes, their refusals and the lookups are also compared with a day-by-day model (tests/model.tests), and the answers for a million pairings are checked in a built program (test/large.stet).
 - That long histories of many shapes are entered oldest first, and loaded again, in at most 15 times as long as an ordinary one takes (test/growth.stet).
 - That with two million pairings, listing, issuing and replacing take under 50 ms from 10,000 labels, and under 0.2 ms from 20 (test/issuing.stet). The figures above were measured by hand.
+- That a separate program which adds the package can be released, and then prints what its ordinary build does (test/release.sh and slow/release.sh).
+  - If your program has any claim of its own, its release proves the map's main rules again for your types, which takes up to a minute or so for each kind of map.
+  - One such program is known to be beyond Stet's prover. Its labels are of a recursive type, and its own `Timeline` has a `tick` that may panic. It releases without the claim.
 
 ## What's checked at run time
 The map panics in three cases:

@@ -215,6 +215,7 @@ fn TenureMap.free_from(self, label: Label, owner: Owner, last: Int) -> Int? {
   } by {
     if @labels.first_after(label, last) is some(later) {
       prove @pairs(label, later.partner, later.span.first)
+      owners_stay_apart(self, label, later.partner, later.span.first, holder, tick)
     }
   }
 
@@ -225,6 +226,8 @@ fn TenureMap.free_from(self, label: Label, owner: Owner, last: Int) -> Int? {
       tick <= earlier.span.last
         and (holder == earlier.partner or tick + @rest_ticks < earlier.span.last)
     }
+  } by {
+    owners_stay_apart(self, label, holder, tick, earlier.partner, earlier.span.last)
   }
 
   rest = if earlier.partner == owner { 0 } else { @rest_ticks }

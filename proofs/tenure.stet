@@ -39,3 +39,26 @@ proof fn causes_leave_no_room<Label: Key + Copy + Owned, Owner: Key + Copy + Own
     prove map.pairs(held.label, held.owner, nearest)
   }
 }
+
+// Applies the map's rule about rests to two ticks of one label. Our own proofs pass without this
+// and its step, but a user's don't if their labels are single bytes (test/release.sh).
+proof fn owners_stay_apart<Label: Key + Copy + Owned, Owner: Key + Copy + Owned, Time: Timeline>(
+  map: TenureMap<Label, Owner, Time>,
+  label: Label,
+  owner: Owner,
+  tick: Int,
+  other: Owner,
+  later: Int,
+) {
+  claim if map.pairs(label, owner, tick) and map.pairs(label, other, later) and tick <= later {
+    owner == other or later - tick > map.rest_ticks
+  }
+
+  prove every first: Int, last: Int, any_label: Label, one: Owner, next: Owner {
+    if map.labels.has(any_label, one, first)
+        and map.labels.has(any_label, next, last)
+        and first <= last {
+      one == next or last - first > map.rest_ticks
+    }
+  }
+}

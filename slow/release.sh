@@ -5,5 +5,6 @@ set -eu
 . test/importers/app.sh
 
 cp "$importers/every_call.txt" src/every_call.stet
-with_claim three_maps.txt | release "every call, on three maps, with a claim"
-with_claim odd_types.txt | release "every call, with unusual types and a claim"
+for program in three_maps own_time odd_types; do
+  with_claim < "$importers/$program.txt" | release "$program.txt, with a claim"
+done

@@ -32,4 +32,13 @@ done
 cp "$importers/every_call.txt" src/every_call.stet
 release "every call, on three maps" < "$importers/three_maps.txt"
 release "every call, with its own kind of time" < "$importers/own_time.txt"
-with_claim own_time.txt | release "the same, with a claim of its own"
+
+with_claim <<'END' | release "an issue of a one-byte label, with a claim"
+import local/tenure { TenureMap }
+
+fn main() {
+  var shirts = TenureMap<u8, Text, Int>.new(rest: 7)
+  shirts.add_to_stock(10)
+  Console.print("{shirts.issue("Ann", 0)}")
+}
+END

@@ -35,9 +35,9 @@ release() {
   diff built.txt released.txt
 }
 
-# Prints a program with a claim added. Any claim at all makes a release prove the map's rules again,
-# for the program's own types.
+# Adds a claim to the program on standard input. Any claim at all makes a release prove the map's
+# rules again, for the program's own types.
 with_claim() {
-  cat "$importers/$1"
+  cat
   echo 'claim every size: Size { size / 2 <= size }'
 }

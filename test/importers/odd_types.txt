@@ -45,6 +45,6 @@ fn main() -> u8 {
   tags = [tag("north"), tag("south"), tag("west")]
   make_every_call<Group, Tag, Hour>(7.0, groups, tags, hour) catch _ { return 1 }
   make_every_call<Extension, u64, Date>(7, [101, 102, 103], [4, 5, 6], day) catch _ { return 2 }
-  make_every_call<i128, Tag, Int>(7, [1, 2, 3], tags, number => number) catch _ { return 3 }
+  make_every_call<i8, u8, Int>(7, [1, 2, 3], [4, 5, 6], number => number) catch _ { return 3 }
   0
 }
