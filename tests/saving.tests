@@ -99,3 +99,14 @@ test "a rest between Moments is saved exactly, as microseconds" {
   micros = json.decode<Int>(json.encode(tags.rest.micros()))
   expect TenureMap<Int, Text, Moment>.new(micros * 1us).rest == 90m + 1us
 }
+
+const empty_map = `{"rest":0,"stock":[],"retirements":[],"pairings":[]}`
+
+test "a file that's edited to have a negative rest is refused, and names the rest" {
+  edited = empty_map.replace("0", each("-7", "-1"))
+  expect load(edited) fails json.Error { path: "rest", .. }
+}
+
+test "a file with a rest of zero loads" {
+  expect load(empty_map) == Badges.new(rest: 0)
+}
