@@ -42,3 +42,15 @@ fn main() {
   Console.print("{shirts.issue("Ann", 0)}")
 }
 END
+
+# Under that first line, a release proves that no text can make a guard in `load` fail.
+{
+  echo 'must only panic explicitly'
+  readme_example '## Saving a map'
+  cat "$importers/loading.txt"
+} | release "README.md's save and load"
+diff - released.txt <<'END'
+"rest": can't be negative
+"rest": can't be negative
+{"rest":0,"stock":[],"retirements":[],"pairings":[]}
+END

@@ -107,6 +107,25 @@ test "a file that's edited to have a negative rest is refused, and names the res
   expect load(edited) fails json.Error { path: "rest", .. }
 }
 
-test "a file with a rest of zero loads" {
-  expect load(empty_map) == Badges.new(rest: 0)
+test "a file with a rest of zero loads" { expect load(empty_map) == Badges.new(rest: 0) }
+
+// What a file could be edited to hold. It has few labels and owners, so that they often clash.
+type Label = Int where 1 <= it <= 3
+type Person is Json = ann | bob
+
+data Edited is Json {
+  rest: Int,
+  stock: List<Label>,
+  retirements: List<Retirement<Label, Date>>,
+  pairings: List<Pairing<Label, Person, Date>>,
+}
+
+test "whatever a file holds, it loads or fails in a way that can be caught" (edited: Edited) {
+  loaded = load(json.encode(edited)) catch failure {
+    expect (failure is json.Error { path: "rest", .. }) == (edited.rest < 0)
+    return
+  }
+
+  expect loaded.rest == edited.rest
+  expect load(save(loaded)).pairings().size == loaded.pairings().size
 }
