@@ -21,6 +21,9 @@
 10. A map that's saved and loaded again gives the same answers.
 11. An accepted correction changes whose that one pairing is, and nothing about when any label was
     in use.
+12. A separate program that uses the package can be released, and then gives the same answers as its
+    ordinary build.
+13. No saved text, however it was edited, stops a program that loads it as README.md shows.
 
 ## Other rules
 - If several things are in the way, one is named. The label's retirement comes first, then its

@@ -113,6 +113,10 @@ fn save(badges: Badges) -> Text {
 
 fn load(text: Str) -> Badges {
   saved = json.decode_strict<Saved>(text)
+  if saved.rest < 0 {
+    fail json.Error { path: "rest", reason: "can't be negative" }.with_logged_path("rest")
+  }
+
   var badges = Badges.new(saved.rest)
   for label in saved.stock { badges.add_to_stock(label) }
   for retired in saved.retirements { badges.retire(retired.label, retired.at) }
@@ -120,9 +124,10 @@ fn load(text: Str) -> Badges {
   badges
 }
 ```
+- However the file was edited, `load` returns a map or fails with a `json.Error` or a `Refusal`, which you can catch. Keep its test of the rest, since `new` panics on a negative one.
 - Read with `json.decode_strict` if people edit the file, or a misspelled `end` means for good.
-- With Moments the rest is a Duration, which has no JSON. Save `badges.rest.micros()`, and load `saved.rest * 1us`.
-- A list of pairings that was saved by itself still loads. Decode it as before, and `pair` each in a new map with the rest that you kept.
+- With Moments the rest is a Duration, which has no JSON. Save `badges.rest.micros()`, and load `saved.rest * 1us` after the same test.
+- A list of pairings that was saved by itself still loads. Decode it as before, and `pair` each in a new map with the rest that you kept. If that's in a file too, test it as `load` does.
 
 ## Types and costs
 Labels and owners can be of any type that could be a Map's key. Times can be `Date`s, with the rest in days, `Moment`s, with a Duration such as `90m`, or `Int`s. For a kind of your own, implement `Timeline`, as tests/times.tests does.
@@ -161,6 +166,7 @@ A correction moves the later pairings of its label and both owners in the same w
 ## What's only tested
 - The exact words of each `Refusal` and of `BackwardSpan`.
 - The exact JSON that a map is saved as, and that `load` reads back the text that `save` wrote.
+- That no edited text stops `load`. Its own guards are proved (test/release.sh), but the JSON reader is only tried on edited files.
 - The order of possible owners and labels.
 - Which reason a handover or a swap gives when it has several, and one of them is `:not_held`, `:same_owner`, `:out_of_time` or `:empty_period`.
 - The changes, their refusals and the lookups are also compared with a day-by-day model (tests/model.tests), and the answers for a million pairings are checked in a built program (test/large.stet).
@@ -172,6 +178,6 @@ A correction moves the later pairings of its label and both owners in the same w
 
 ## What's checked at run time
 The map panics in three cases:
-- The rest is negative, even if it came from a saved file.
+- `new` is given a negative rest. The `load` above fails before it would pass one.
 - A faulty `Timeline` of your own can't turn a stored tick back into a time, or turns a tick into a time that has another. That's checked for each time that the map works out.
 - A pairing is being ended, but its label or owner has no history, which would be a bug in this package.

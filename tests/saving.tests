@@ -24,6 +24,10 @@ fn save(badges: Badges) -> Text {
 
 fn load(text: Str) -> Badges {
   saved = json.decode_strict<Saved>(text)
+  if saved.rest < 0 {
+    fail json.Error { path: "rest", reason: "can't be negative" }.with_logged_path("rest")
+  }
+
   var badges = Badges.new(saved.rest)
   for label in saved.stock { badges.add_to_stock(label) }
   for retired in saved.retirements { badges.retire(retired.label, retired.at) }
@@ -98,6 +102,12 @@ test "a rest between Moments is saved exactly, as microseconds" {
   tags = TenureMap<Int, Text, Moment>.new(rest: 90m + 1us)
   micros = json.decode<Int>(json.encode(tags.rest.micros()))
   expect TenureMap<Int, Text, Moment>.new(micros * 1us).rest == 90m + 1us
+}
+
+test "however many microseconds a saved rest is, a map of Moments can use it" {
+  var tags = TenureMap<Int, Text, Moment>.new(each(1, 1 << 60, Int.max_value()) * 1us)
+  tags.pair(1, "Ann", Moment.epoch(), Moment.epoch() + 1h)
+  expect tags.pair(1, "Bob", Moment.epoch() + 1h) fails :too_soon_after(_)
 }
 
 const empty_map = `{"rest":0,"stock":[],"retirements":[],"pairings":[]}`
