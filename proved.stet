@@ -25,6 +25,14 @@ pub proof fn ticks_keep_order(date: Date, other_date: Date, moment: Moment, othe
   claim (moment < other_moment) == (moment.tick() < other_moment.tick())
 }
 
+// Each tick between two times is a time too. So if a rest ends on a tick that isn't one, as the
+// claims about `:out_of_time` and `:none_free` allow, there's no later time either.
+pub proof fn ticks_have_no_gaps(dates: (Date, Date), moments: (Moment, Moment), tick: Int) {
+  claim if dates.0.tick() <= tick <= dates.1.tick() { Date.from_tick(tick) is not none }
+  claim if moments.0.tick() <= tick <= moments.1.tick() { Moment.from_tick(tick) is not none }
+  claim Int.from_tick(tick) is not none
+}
+
 // The map's claims count a rest in ticks. That's as many days, or as long, as the user asked for.
 pub proof fn rests_are_as_long_as_given(
   date: Date,

@@ -29,3 +29,24 @@ test "a rest runs on past a weekend" {
     and start == Workday { week: 1, day: 1 }
   expect badges.hand_over(1, "Bob", at: Workday { week: 0, day: 3 }) == Workday { week: 1, day: 0 }
 }
+
+type Count = Int where 0 <= it <= 12
+
+fn Workday.after(self, count: Int) -> Workday {
+  var (week, day) = (@week, @day)
+  for _ in 0..count {
+    (week, day) = if day == 4 { (week + 1, 0) } else { (week, day + 1) }
+  }
+
+  Workday { week, day }
+}
+
+test "a badge is free again after just its rest" (week: i8, wait: Count, kept: Count, rest: Count) {
+  first = Workday { week, day: 0 }.after(wait)
+  end = first.after(kept + 1)
+  var badges = Badges.new(rest)
+  badges.add_to_stock(1)
+  badges.pair(1, "Ann", first, end)
+  expect badges.issue("Bob", first) fails :none_free(start) and start == end.after(rest)
+  expect badges.hand_over(1, "Bob", at: first.after(kept)) == first.after(kept + rest)
+}
