@@ -130,13 +130,45 @@ fn load(text: Str) -> Badges {
 - A list of pairings that was saved by itself still loads. Decode it as before, and `pair` each in a new map with the rest that you kept. If that's in a file too, test it as `load` does.
 
 ## Types and costs
-Labels and owners can be of any type that could be a Map's key. Times can be `Date`s, with the rest in days, `Moment`s, with a Duration such as `90m`, or `Int`s. For a kind of your own, implement `Timeline`, as tests/times.tests does.
+Labels and owners can be of any type that could be a Map's key. Times can be `Date`s, with the rest in days, `Moment`s, with a Duration such as `90m`, or `Int`s. For a kind of your own, implement `Timeline`, **with no gaps in its ticks**, as the next section shows.
 
 A lookup is a hash lookup and a binary search of one history. A million handovers, with lookups of each, took about half a second and 200 MB with Ints. Entering a pairing moves the later ones of its label and its owner, so load very long histories oldest first, as `pairings()` gives them. In reverse the time is quadratic: 100,000 pairings of a single label took 3.5 seconds, and 400,000 took 80.
 
 A correction moves the later pairings of its label and both owners in the same way. For the oldest of one label's million pairings that took about 4 ms, and for the newest about 0.01 ms.
 
 `free_labels`, `issue` and `replace` search each stocked label's history in the same way, and sort the free ones. With 10,000 labels and two million pairings, each took about 2 ms, even when it was refused.
+
+## Your own kind of time
+The map counts time in whole steps, called ticks: days for Dates, and microseconds for Moments. Your `Timeline` gives each time its tick, and **ticks must have no gaps**: the next time always has the next tick.
+
+Nothing warns you if they have. Skipped ticks count toward a rest, so it's too short, and the map takes a rest that ends on one for the end of time. An issue then says that no label is free even with a later start, and a handover or a swap is refused as `:out_of_time`, though neither is true. The proofs depend on this rule.
+
+So number working days five to a week, and not by the calendar. The first Monday is 0, its Friday is 4, and the next Monday is 5. If you leave out holidays, give those no number either. The rest is then in working days.
+
+```stet
+import local/tenure { TenureMap }
+import local/tenure/timeline { Timeline }
+
+// `day` is from 0 for Monday to 4 for Friday.
+data Workday { week: i32, day: Int } where 0 <= day <= 4
+
+Workday is Timeline {
+  Length = Int
+
+  fn tick(self) -> Int { Int(@week) * 5 + @day }
+  fn ticks_in(length: Int) -> Int { length }
+  fn from_tick(tick: Int) -> Workday? {
+    Workday { week: try i32.of(tick.floor_div(5)), day: tick.floor_mod(5) }
+  }
+}
+
+fn main() {
+  var badges = TenureMap<Int, Text, Workday>.new(rest: 2)
+  badges.pair(1, "Ann", Workday { week: 0, day: 0 })
+  start = badges.hand_over(1, to: "Bob", at: Workday { week: 0, day: 3 })
+  Console.print("week {start.week}, day {start.day}")  // week 1, day 0
+}
+```
 
 ## What's proved
 - A label never has two owners at once, an owner never has two labels, and the two lookups always agree.
@@ -156,11 +188,11 @@ A correction moves the later pairings of its label and both owners in the same w
 - `pairings()` lists every pairing, whole, once and oldest first, and nothing else. If you `pair` them, in any order, in a new map with the same rest, none is refused, and it has just the same pairings.
 - If you rebuild a map in the steps that `load` takes above, nothing is refused, and it has the same rest, stock, retirements and pairings.
 - A list of pairings or of retirements is read back from JSON just as it was written, with Int labels, Text owners, and Dates, Moments or Ints. That's proved for `json.try_decode`. The strict reader that `load` uses is only tested.
-- Dates, Moments and Ints come back as they went in, are kept in their natural order, and rest for just as long as you asked.
+- Dates, Moments and Ints come back as they went in, are kept in their natural order with no gaps in their ticks, and rest for just as long as you asked.
 
 ### Where the proofs stop
-- They cover any kind of time, but only Int labels, and Int or Text owners. The code just hashes, compares and copies labels and owners, and some other types are tested.
-- The map counts time in whole steps, called ticks: days for Dates, and microseconds for Moments. With a `Timeline` of your own, it's up to you to give later times larger ticks, and to have `ticks_in` convert the rest correctly. If two times share a tick, the map takes them for the same time, and nothing warns you.
+- They cover any kind of time whose ticks have no gaps, but only Int labels, and Int or Text owners. The code just hashes, compares and copies labels and owners, and some other types are tested.
+- With a `Timeline` of your own, it's up to you to give the next time the next tick, and to have `ticks_in` convert the rest correctly. If two times share a tick, the map takes them for the same time, and nothing warns you.
 - They're about calls that return, and say nothing of time or memory.
 
 ## What's only tested

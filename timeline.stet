@@ -9,7 +9,8 @@ pub trait Timeline: Plain + Equal {
   // What a rest period is given as.
   type Length: Plain
 
-  // Consecutive times have to have consecutive ticks.
+  // Ticks have no gaps: the next time always has the next tick. Otherwise a rest is too short, and
+  // one that ends in a gap is taken to run past the last time that there is.
   tick(self) -> Int uses nothing
 
   // Undoes `tick`, or returns none if no time has that tick. A time with another tick is a panic.

@@ -54,3 +54,6 @@ diff - released.txt <<'END'
 "rest": can't be negative
 {"rest":0,"stock":[],"retirements":[],"pairings":[]}
 END
+
+readme_example '## Your own kind of time' | release "README.md's working days"
+echo 'week 1, day 0' | diff - released.txt

@@ -9,14 +9,11 @@ data Workday { week: i32, day: Int } where 0 <= day <= 4
 Workday is Timeline {
   Length = Int
 
-  fn tick(self) -> Int { Int(@week) * 7 + @day }
-
-  fn from_tick(tick: Int) -> Workday? {
-    day = tick.floor_mod(7)
-    if day > 4 { none } else { Workday { week: try i32.of(tick.floor_div(7)), day } }
-  }
-
+  fn tick(self) -> Int { Int(@week) * 5 + @day }
   fn ticks_in(length: Int) -> Int { length }
+  fn from_tick(tick: Int) -> Workday? {
+    Workday { week: try i32.of(tick.floor_div(5)), day: tick.floor_mod(5) }
+  }
 }
 
 type Badges = TenureMap<Int, Text, Workday>
