@@ -1,0 +1,39 @@
+// Follows README.md's steps for the jobs that take more than one call.
+
+import tenure { Pairing, TenureMap }
+
+type Badges = TenureMap<Int, Text, Int>
+
+fn held(label: Int, owner: Str, start: Int, end: Int? = none) -> Pairing<Int, Text, Int> {
+  Pairing { label, owner, start, end }
+}
+
+fn stocked(labels: [Int], pairings: [Pairing<Int, Text, Int>]) -> Badges {
+  var badges = Badges.new(rest: 7)
+  for label in labels { badges.add_to_stock(label) }
+  for next in pairings { badges.pair(next.label, next.owner, next.start, next.end) }
+  badges
+}
+
+fn stop_lost(edit badges: Badges, label: Int, at: Int) {
+  _ = badges.replace(label, at) catch _ { badges.retire(label, at) }
+}
+
+test "a lost badge with a later booking is stopped, and both owners get another" {
+  booking = held(1, "Bob", 100, 120)
+  var badges = stocked([1, 2, 3], [held(1, "Ann", 0, 20), booking])
+  expect badges.replace(1, at: 10) fails :label_taken(obstacle) and obstacle == booking
+  expect badges.retire(1, at: 10) fails :label_taken(obstacle) and obstacle == booking
+
+  stop_lost(edit badges, 1, at: 10)
+  expect badges.retired_at(1) == 10
+  expect badges.pairings()
+    == [held(1, "Ann", 0, 10), held(2, "Ann", 10, 20), held(3, "Bob", 100, 120)]
+}
+
+test "with no badge to replace it, a lost one can still be retired" {
+  var badges = stocked([1], [held(1, "Ann", 0, 20)])
+  expect badges.replace(1, at: 10) fails :none_free(none)
+  badges.retire(1, at: 10)
+  expect badges.owner_history("Ann") == [held(1, "Ann", 0, 10)]
+}
