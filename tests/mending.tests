@@ -37,3 +37,31 @@ test "with no badge to replace it, a lost one can still be retired" {
   badges.retire(1, at: 10)
   expect badges.owner_history("Ann") == [held(1, "Ann", 0, 10)]
 }
+
+type Day = Int where 0 <= it <= 60
+type Person = ann | bob | cy
+
+// One of three people has a badge for a while, or for good.
+data Entry { person: Person, start: Day, days: Day? }
+
+// Enters those that the map accepts.
+fn enter(edit badges: Badges, label: Int, entries: [Entry]) {
+  for entry in entries {
+    end = entry.days.map(days => entry.start + days)
+    badges.pair(label, entry.person.name, entry.start, end) catch _ {}
+  }
+}
+
+test "a lost badge can always be stopped, and nobody loses a day" (entries: List<Entry>, at: Day) {
+  var badges = stocked([1, 2, 3, 4], [])
+  enter(edit badges, 1, entries)
+  before = copy badges
+
+  stop_lost(edit badges, 1, at)
+  expect badges.retired_at(1) == at
+  for day in 0..130 {
+    owner = before.owner_at(1, day) else continue
+    label = badges.label_at(owner, day) else panic("{owner} has no badge on day {day}")
+    expect (label == 1) == (day < at)
+  }
+}
