@@ -51,7 +51,7 @@ A pairing includes its start and not its end. With no end, it goes on for good.
 | `add_to_stock(label)`, `stock()` | Adds a label to the end of the stock, unless it's there already, or lists the stock. Labels outside it can still be paired by hand. |
 | `free_labels(owner, start, end)` | Lists the stocked labels that `pair` would accept, in the order below. `end` is optional. It's refused if the period is empty, or as `:owner_taken` if the owner has a label during it. |
 | `issue(owner, start, end)` | Pairs the owner with the first free label, and returns it. It's refused as the list is, or as `:none_free`. |
-| `replace(label, at)` | Retires a lost label, and issues its owner another from that very time to the end that they had. Returns the new label. It's refused as `:not_held`, or else as the retiring or the issue would be, and then **the label isn't retired**. To stop it anyway, `retire` it. |
+| `replace(label, at)` | Retires a lost label, and issues its owner another from that very time to the end that they had. Returns the new label. It's refused as `:not_held`, or else as the retiring or the issue would be, and then **the label isn't retired**. See "Stopping a lost label" below. |
 | `owner_at(label, time)`, `label_at(owner, time)` | Looks up either side, or returns none. |
 | `possible_owners(label, earliest, latest)` | Lists everyone who had the label in a span. It includes **both** bounds, and either may be `none`. Fails with `BackwardSpan` if they're reversed. |
 | `possible_labels(owner, earliest, latest)` | The same, from the other side. |
@@ -78,6 +78,14 @@ A change that's refused changes nothing, and fails with a `Refusal`. Print it fo
 | `:same_owner(owner)` | A handover or a correction is to the label's own owner, or a swap is of a label with itself. |
 | `:out_of_time` | The rest would run past the last time that there is, such as the year 9999. |
 | `:none_free(start)` | No stocked label is free. `start` is the earliest later one at which an issue with the same owner and end would succeed, or none if there's no such start. |
+
+## Stopping a lost label
+If `replace` is refused as `:none_free` or `:not_held`, `retire` will stop the label, **as long as it has no later pairing**. Its owner, if it has one, is left without a label.
+
+If it has a later pairing, `retire` is refused as `:label_taken`, and `replace` is refused too. Say that Ann has 1 from 0 to 20 and loses it at 10, and Bob is booked for it from 100 to 120.
+1. Note each pairing in `label_history(1)` that starts after the loss, and withdraw it by releasing it at its start: `release(1, at: 100)`.
+2. Replace the label: `replace(1, at: 10)`. If that's refused, `retire(1, at: 10)` will now do.
+3. Give each withdrawn booking another label, with the same dates: `issue("Bob", 100, 120)`. If none is free, add one to the stock and issue again, since Bob has no booking until then.
 
 ## Correcting an owner
 `badges.correct(41, at: day("2026-02-01"), to: "Anne")` mends a pairing that was entered under the wrong person or a misspelled name. Any time within the pairing will do, and the label may be unstocked or retired since.

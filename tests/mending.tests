@@ -16,7 +16,10 @@ fn stocked(labels: [Int], pairings: [Pairing<Int, Text, Int>]) -> Badges {
 }
 
 fn stop_lost(edit badges: Badges, label: Int, at: Int) {
+  bookings = badges.label_history(label).filter(booking => booking.start > at)
+  for booking in bookings { badges.release(label, booking.start) }
   _ = badges.replace(label, at) catch _ { badges.retire(label, at) }
+  for booking in bookings { _ = badges.issue(booking.owner, booking.start, booking.end) }
 }
 
 test "a lost badge with a later booking is stopped, and both owners get another" {
