@@ -68,3 +68,19 @@ test "a lost badge can always be stopped, and nobody loses a day" (entries: List
     expect (label == 1) == (day < at)
   }
 }
+
+// Mends two pairings that were entered the wrong way round.
+fn uncross(edit badges: Badges, one: Pairing<Int, Text, Int>, other: Pairing<Int, Text, Int>) {
+  _ = badges.swap(one.label, other.label, at: max(one.start, other.start))
+}
+
+test "two badges that were entered the wrong way round are mended with their dates" {
+  (one, other) = (held(1, "Ann", 0, 20), held(2, "Bob", 0, 20))
+  var badges = stocked([], [one, other])
+  expect badges.correct(1, at: 5, to: "Bob") fails :owner_taken(obstacle) and obstacle == other
+  expect badges.correct(2, at: 5, to: "Ann") fails :owner_taken(obstacle) and obstacle == one
+
+  uncross(edit badges, one, other)
+  expect badges.pairings().sorted_by(pairing => pairing.label)
+    == [held(1, "Bob", 0, 20), held(2, "Ann", 0, 20)]
+}
