@@ -84,3 +84,21 @@ test "two badges that were entered the wrong way round are mended with their dat
   expect badges.pairings().sorted_by(pairing => pairing.label)
     == [held(1, "Bob", 0, 20), held(2, "Ann", 0, 20)]
 }
+
+test "any such mix-up is mended to the true record" (ones: List<Entry>, others: List<Entry>) {
+  var truth = stocked([], [])
+  enter(edit truth, 1, ones)
+  enter(edit truth, 2, others)
+  for true_one in truth.label_history(1) {
+    for true_other in truth.label_history(2) {
+      one = Pairing { ..true_one, owner: true_other.owner }
+      other = Pairing { ..true_other, owner: true_one.owner }
+      right = truth.pairings().filter(pairing => pairing != true_one and pairing != true_other)
+
+      // The map would have refused some mistakes when they were made.
+      var badges = stocked([], right + [one, other]) catch _ { continue }
+      uncross(edit badges, one, other)
+      expect badges == truth
+    }
+  }
+}
