@@ -93,6 +93,16 @@ If it has a later pairing, `retire` is refused as `:label_taken`, and `replace` 
 - The mistaken owner's other pairings stay theirs. If one is of the same label and less than a rest period away, the correction is refused as `:too_soon_after` or `:too_close_before`. If both are mistaken, withdraw one, correct the other, and `pair` the first again.
 - Periods that have been joined are one pairing, and are corrected together. With no rest, a corrected pairing joins any that it touches of the same pair, so **correcting it back would take those too**.
 
+### Two labels that were entered the wrong way round
+Say that Ann was entered with 1 and Bob with 2, both from 0 to 20, but Bob really had 1 and Ann had 2. One call corrects one pairing, so each correction is refused as `:owner_taken`.
+1. Note the dates of both pairings, from `label_history`.
+2. Withdraw both, by releasing each at its start: `release(1, at: 0)` and `release(2, at: 0)`.
+3. Pair each label with its right owner, for the same dates: `pair(1, "Bob", 0, 20)` and `pair(2, "Ann", 0, 20)`.
+
+Some other pairing may be in the way of step 3. So take the steps on a copy of the map, and keep that only if none is refused.
+
+**A swap won't do.** It records that the labels really changed hands, so they rest first. With a rest of 7, `swap(1, 2, at: 0)` is accepted, and leaves both owners with no label from 0 to 7, which never happened.
+
 ## Saving a map
 A map is its rest, its stock, its retirements and its pairings. Save all four, and the map that you load gives the same answers.
 
@@ -207,6 +217,7 @@ fn main() {
 - The exact words of each `Refusal` and of `BackwardSpan`.
 - The exact JSON that a map is saved as, and that `load` reads back the text that `save` wrote.
 - That no edited text stops `load`. Its own guards are proved (test/release.sh), but the JSON reader is only tried on edited files.
+- The steps for stopping a lost label and for mending two that were entered the wrong way round (tests/mending.tests).
 - The order of possible owners and labels.
 - Which reason a handover or a swap gives when it has several, and one of them is `:not_held`, `:same_owner`, `:out_of_time` or `:empty_period`.
 - The changes, their refusals and the lookups are also compared with a day-by-day model (tests/model.tests), and the answers for a million pairings are checked in a built program (test/large.stet).

@@ -71,7 +71,10 @@ test "a lost badge can always be stopped, and nobody loses a day" (entries: List
 
 // Mends two pairings that were entered the wrong way round.
 fn uncross(edit badges: Badges, one: Pairing<Int, Text, Int>, other: Pairing<Int, Text, Int>) {
-  _ = badges.swap(one.label, other.label, at: max(one.start, other.start))
+  badges.release(one.label, at: one.start)
+  badges.release(other.label, at: other.start)
+  badges.pair(one.label, other.owner, one.start, one.end)
+  badges.pair(other.label, one.owner, other.start, other.end)
 }
 
 test "two badges that were entered the wrong way round are mended with their dates" {
@@ -83,6 +86,13 @@ test "two badges that were entered the wrong way round are mended with their dat
   uncross(edit badges, one, other)
   expect badges.pairings().sorted_by(pairing => pairing.label)
     == [held(1, "Bob", 0, 20), held(2, "Ann", 0, 20)]
+}
+
+test "a swap doesn't mend them, since the badges rest" {
+  var badges = stocked([], [held(1, "Ann", 0, 20), held(2, "Bob", 0, 20)])
+  expect badges.swap(1, 2, at: 0) == 7
+  expect badges.owner_history("Ann") == [held(2, "Ann", 7, 20)]
+  expect badges.owner_history("Bob") == [held(1, "Bob", 7, 20)]
 }
 
 test "any such mix-up is mended to the true record" (ones: List<Entry>, others: List<Entry>) {
