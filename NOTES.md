@@ -1,10 +1,7 @@
 # Notes
 
 ## Open questions
-- **Should one call be able to correct several pairings?** If "ann" has a label twice, less than a
-  rest period apart, correcting either one to "Ann" would leave two owners with no rest between
-  them. We keep rule 3, so both are refused. The desk has to withdraw one, correct the other, and
-  enter the first again.
+None.
 
 ## Rules that must always hold
 1. A label never has two owners at once, and an owner never has two labels.
