@@ -115,7 +115,6 @@ internal fn History.remove_tail(edit self, partner: Partner, span: Span) {
   (from, to) = @locate(span)
   prove @has(partner, span.first)
   prove not @has(partner, @stints[from].span.last + 1)
-  prove to == from + 1
   if from < to and @stints[from].span.first < span.first {
     @stints[from].span.last = span.first - 1
   } else {

@@ -77,9 +77,10 @@ pub fn TenureMap.new(rest: Time.Length) -> TenureMap<Label, Owner, Time> {
   claim every label: Label, owner: Owner, tick: Int { not result.pairs(label, owner, tick) }
   claim result.stock().is_empty() and every label: Label { result.retired_at(label) is none }
 
-  // The `require` has ruled this panic out, as the step shows. It's here for the type's `where`,
-  // whose guard can't tell without claims that two calls of `ticks_in` agree.
   rest_ticks = Time.ticks_in(rest)
+
+  // This step shows that the `require` has ruled the panic out. The test is for the type's `where`,
+  // whose guard can't tell without claims that two calls of `ticks_in` agree.
   prove rest_ticks >= 0
   if rest_ticks < 0 { panic("the rest is negative") }
 

@@ -40,8 +40,7 @@ proof fn causes_leave_no_room<Label: Key + Copy + Owned, Owner: Key + Copy + Own
   }
 }
 
-// Applies the map's rule about rests to two ticks of one label. Our own proofs pass without this
-// and its step, but a user's don't if their labels are single bytes (test/release.sh).
+// Applies the map's rule about rests to two ticks of one label.
 proof fn owners_stay_apart<Label: Key + Copy + Owned, Owner: Key + Copy + Owned, Time: Timeline>(
   map: TenureMap<Label, Owner, Time>,
   label: Label,
@@ -54,6 +53,8 @@ proof fn owners_stay_apart<Label: Key + Copy + Owned, Owner: Key + Copy + Owned,
     owner == other or later - tick > map.rest_ticks
   }
 
+  // Our own proofs pass without this step or this lemma, but a user's don't if their labels are
+  // single bytes (test/release.sh).
   prove every first: Int, last: Int, any_label: Label, one: Owner, next: Owner {
     if map.labels.has(any_label, one, first)
         and map.labels.has(any_label, next, last)
