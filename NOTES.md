@@ -1,7 +1,11 @@
 # Notes
 
 ## Open questions
-None.
+- **Is one known exception to rule 12 acceptable?** A program with a claim of its own has to prove
+  the map's rules again for its types, and Stet's prover gives up on one whose labels are of a
+  recursive type and whose own `tick` may panic. To spare such programs any proof, the map's rules
+  would have to stop being claims on its type, and become a condition of each other claim. We keep
+  them as they are.
 
 ## Rules that must always hold
 1. A label never has two owners at once, and an owner never has two labels.
