@@ -7,14 +7,18 @@ set -eu
 stet check -v "$package/tenure.stet" > guards.txt 2>&1
 grep "didn't try [0-9]* claims, which" guards.txt || { cat guards.txt; exit 1; }
 
-readme_example '# tenure' | release "README.md's first example"
-diff - released.txt <<'END'
+cat > first.txt <<'END'
 2026-03-17
 Ann
 Ann or Cy
 the label is taken: Cy has 41 from 2026-03-17 onward
 Di lost 42, and has 43
 END
+
+readme_example '# tenure' | release "README.md's first example"
+diff first.txt released.txt
+readme_example '# tenure' | with_claim | release "README.md's first example, with a claim"
+diff first.txt released.txt
 
 release "one pairing" <<'END'
 import local/tenure { TenureMap }
@@ -56,4 +60,6 @@ diff - released.txt <<'END'
 END
 
 readme_example '## Your own kind of time' | release "README.md's working days"
+echo 'week 1, day 0' | diff - released.txt
+readme_example '## Your own kind of time' | with_claim | release "those working days, with a claim"
 echo 'week 1, day 0' | diff - released.txt
