@@ -41,3 +41,15 @@ with_claim() {
   cat
   echo 'claim every size: Size { size / 2 <= size }'
 }
+
+# Releases a program that has a claim, and makes every change to one kind of map. It takes three
+# names from kinds.txt: a list of labels, a list of owners and a type of time.
+release_kind() {
+  cp "$importers/kinds.txt" src/kinds.stet
+  with_claim <<END | release "$1 for $2 in $3 time, with a claim"
+import ./kinds
+
+fn main() { kinds.make_every_change(kinds.$1, kinds.$2, kinds.at<kinds.$3>(0), rest: 2) }
+END
+  echo '6 1' | diff - released.txt
+}
