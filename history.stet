@@ -1,7 +1,4 @@
 // What one label or one owner was paired with over time. That other side is called its partner.
-//
-// Names here and in side.stet are internal, since each importer of the package would have to prove
-// the `proved require` of a pub function again.
 
 import ./span { Span }
 
@@ -64,18 +61,52 @@ fn History.locate(self, span: Span) -> (Int, Int) {
   (from, from + count)
 }
 
-// Fills a vacant span, and joins it to any stint of the same partner that it touches.
-internal fn History.add(edit self, partner: Partner, span: Span) {
-  proved require every other: Partner, tick: Int { not (@has(other, tick) and span.has(tick)) }
+// Fills a span, and joins it to any stint of the same partner that it touches. Returns false, and
+// changes nothing, if the span isn't vacant or a neighbor of another partner is within a rest of
+// it.
+internal fn History.add(edit self, partner: Partner, span: Span, rest: Int) -> Bool {
   claim every other: Partner, tick: Int {
-    @has(other, tick) == ((old self).has(other, tick) or other == partner and span.has(tick))
+    @has(other, tick)
+      == ((old self).has(other, tick) or result and other == partner and span.has(tick))
+  }
+
+  claim result or any other: Partner, tick: Int {
+    (old self).has(other, tick)
+      and (span.has(tick) or other != partner and span.is_near(tick, rest))
+  }
+
+  // The span was vacant, and any other partner that's near it was already near this one.
+  claim every other: Partner, tick: Int {
+    if result and (old self).has(other, tick) {
+      not span.has(tick)
+        and (other == partner or not span.is_near(tick, rest) or any own: Int {
+          (old self).has(partner, own) and tick - rest <= own <= tick + rest
+        })
+    }
   }
 
   prove every stint in @stints {
-    if stint.span.overlaps(span) { @has(stint.partner, max(stint.span.first, span.first)) }
+    @has(stint.partner, stint.span.first) and @has(stint.partner, stint.span.last)
   }
 
-  (at, _) = @locate(span)
+  (at, to) = @locate(span)
+  if at < to {
+    prove @has(@stints[at].partner, max(@stints[at].span.first, span.first))
+    return false
+  }
+
+  if at > 0
+      and @stints[at - 1].partner != partner
+      and not @stints[at - 1].span.rests_before(span, rest) {
+    return false
+  }
+
+  if at < @stints.size
+      and @stints[at].partner != partner
+      and not span.rests_before(@stints[at].span, rest) {
+    return false
+  }
+
   joins_previous =
     at > 0 and @stints[at - 1].partner == partner and @stints[at - 1].span.runs_into(span)
   joins_next =
@@ -91,6 +122,8 @@ internal fn History.add(edit self, partner: Partner, span: Span) {
   } else {
     @stints.insert(at, Stint { partner, span })
   }
+
+  true
 }
 
 // Returns what's left of the stint that covers a tick, from that tick on.
@@ -105,19 +138,32 @@ internal fn History.tail_from(self, first: Int) -> Stint<Partner>? {
   Stint { partner: stint.partner, span: try stint.span.with_first(first) }
 }
 
-// Removes the end of a stint, which may be all of it.
-internal fn History.remove_tail(edit self, partner: Partner, span: Span) {
-  proved require @has_tail(partner, span)
+// Removes the end of a stint, which may be all of it. Returns false, and changes nothing, if the
+// span isn't the end of one of this partner's.
+internal fn History.remove_tail(edit self, partner: Partner, span: Span) -> Bool {
+  claim result == (old self).has_tail(partner, span)
   claim every other: Partner, tick: Int {
-    @has(other, tick) == ((old self).has(other, tick) and not (other == partner and span.has(tick)))
+    @has(other, tick)
+      == ((old self).has(other, tick) and not (result and other == partner and span.has(tick)))
   }
 
   (from, to) = @locate(span)
-  prove @has(partner, span.first)
-  prove not @has(partner, @stints[from].span.last + 1)
-  if from < to and @stints[from].span.first < span.first {
+  proof if @has_tail(partner, span) {
+    prove @has(partner, span.first)
+    prove not @has(partner, @stints[from].span.last + 1)
+  }
+
+  if from == to { return false }
+  stint = @stints[from]
+  if stint.partner != partner or span.first < stint.span.first or span.last != stint.span.last {
+    return false
+  }
+
+  if stint.span.first < span.first {
     @stints[from].span.last = span.first - 1
   } else {
-    @stints.remove_range(from, to)
+    _ = @stints.remove(from)
   }
+
+  true
 }

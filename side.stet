@@ -62,6 +62,15 @@ internal fn Side.during(self, name: Name, span: Span) -> [Stint<Partner>] {
   history.during(span)
 }
 
+internal fn Side.is_vacant(self, name: Name, span: Span) -> Bool {
+  claim result
+    == every partner: Partner, tick: Int { not (span.has(tick) and @has(name, partner, tick)) }
+
+  stint = @during(name, span).first() else return true
+  prove @has(name, stint.partner, max(stint.span.first, span.first))
+  false
+}
+
 internal fn Side.stint_at(self, name: Name, tick: Int) -> read Stint<Partner>? {
   claim every partner: Partner { @has(name, partner, tick) == (result?.partner == partner) }
   claim if result is some(stint) { @has_stint(name, stint) and stint.span.has(tick) }
@@ -121,18 +130,29 @@ internal fn Side.partners_during(self, name: Name, span: Span) -> List<Partner> 
   Set.of(stints.map(stint => stint.partner)).keys()
 }
 
-internal fn Side.add(edit self, name: Name, partner: Partner, span: Span) {
-  proved require every other: Partner, tick: Int {
-    not (@has(name, other, tick) and span.has(tick))
-  }
-
+// The same as `History.add`, for one name.
+internal fn Side.add(edit self, name: Name, partner: Partner, span: Span, rest: Int) -> Bool {
   claim every other_name: Name, other: Partner, tick: Int {
     @has(other_name, other, tick)
       == ((old self).has(other_name, other, tick)
-        or other_name == name and other == partner and span.has(tick))
+        or result and other_name == name and other == partner and span.has(tick))
   }
 
-  @histories.get_or_insert(name, History.new()).add(partner, span)
+  claim result or any other: Partner, tick: Int {
+    (old self).has(name, other, tick)
+      and (span.has(tick) or other != partner and span.is_near(tick, rest))
+  }
+
+  claim every other: Partner, tick: Int {
+    if result and (old self).has(name, other, tick) {
+      not span.has(tick)
+        and (other == partner or not span.is_near(tick, rest) or any own: Int {
+          (old self).has(name, partner, own) and tick - rest <= own <= tick + rest
+        })
+    }
+  }
+
+  @histories.get_or_insert(name, History.new()).add(partner, span, rest)
 }
 
 internal fn Side.tail_from(self, name: Name, first: Int) -> Stint<Partner>? {
@@ -145,15 +165,18 @@ internal fn Side.tail_from(self, name: Name, first: Int) -> Stint<Partner>? {
   (try @histories.get(name)).tail_from(first)
 }
 
-internal fn Side.remove_tail(edit self, name: Name, partner: Partner, span: Span) {
-  proved require @has_tail(name, partner, span)
+// The same as `History.remove_tail`, for one name.
+internal fn Side.remove_tail(edit self, name: Name, partner: Partner, span: Span) -> Bool {
+  claim result == (old self).has_tail(name, partner, span)
   claim every other_name: Name, other: Partner, tick: Int {
     @has(other_name, other, tick)
       == ((old self).has(other_name, other, tick)
-        and not (other_name == name and other == partner and span.has(tick)))
+        and not (result and other_name == name and other == partner and span.has(tick)))
   }
 
-  edit history = @histories.get(name) else panic("a name that has a stint has a history")
-  history.remove_tail(partner, span)
+  prove if @has_tail(name, partner, span) { @has(name, partner, span.first) }
+  edit history = @histories.get(name) else return false
+  if not history.remove_tail(partner, span) { return false }
   if history.stints.is_empty() { @histories.swap_remove(name) }
+  true
 }

@@ -8,6 +8,15 @@ internal fn Span.overlaps(self, other: Span) -> Bool {
   @first <= other.last and other.first <= @last
 }
 
+internal spec fn Span.is_near(self, tick: Int, margin: Int) -> Bool {
+  @first - margin <= tick <= @last + margin
+}
+
+// Whether a whole rest fits between the end of this span and the start of another.
+internal fn Span.rests_before(self, next: Span, rest: Int) -> Bool {
+  i128(next.first) - @last > rest
+}
+
 // Whether another span starts on the very tick after this one ends.
 internal fn Span.runs_into(self, next: Span) -> Bool {
   @last < next.first and @last + 1 == next.first

@@ -60,7 +60,9 @@ pub type TenureMap<Label: Key + Copy + Owned, Owner: Key + Copy + Owned, Time: T
     identical(@rest, old @rest) and @rest_ticks == old @rest_ticks
   }
   claim every method except [add_to_stock] { identical(@stocked, old @stocked) }
-  claim every method except [retire, reinstate, replace] { identical(@retired, old @retired) }
+  claim every method except [retire, reinstate, replace, record_retirement] {
+    identical(@retired, old @retired)
+  }
 
 // The labels that a change is about to release, and when.
 data Release<Label> { labels: List<Label>, tick: Int }
@@ -326,6 +328,7 @@ pub fn TenureMap.hand_over(edit self, label: Label, to: Owner, at: Time, end: Ti
   @check_room(label, to, span, Release { labels: [label], tick: at.tick() })
 
   @erase(label, tail.partner, tail.span)
+  prove @accepts(label, to, span.first, span.last)
   @record(label, to, span)
   start
 }
@@ -385,8 +388,11 @@ pub fn TenureMap.swap(edit self, one: Label, other: Label, at: Time) -> Time
   @check_room(one, other_tail.partner, other_span, release)
 
   @erase(one, tail.partner, tail.span)
+  prove @labels.has_tail(other, other_tail.partner, other_tail.span)
   @erase(other, other_tail.partner, other_tail.span)
+  prove @accepts(other, tail.partner, span.first, span.last)
   @record(other, tail.partner, span)
+  prove @accepts(one, other_tail.partner, other_span.first, other_span.last)
   @record(one, other_tail.partner, other_span)
   start
 }
@@ -421,6 +427,7 @@ pub fn TenureMap.correct(edit self, label: Label, at: Time, to: Owner) -> Owner
   @check_room(label, to, mistake.span, Release { labels: [label], tick: mistake.span.first })
 
   @erase(label, mistake.partner, mistake.span)
+  prove @accepts(label, to, mistake.span.first, mistake.span.last)
   @record(label, to, mistake.span)
   prove every owner: Owner, tick: Int {
     if mistake.span.has(tick) and (old self).pairs(label, owner, tick) { @pairs(label, to, tick) }
@@ -449,7 +456,7 @@ pub fn TenureMap.retire(edit self, label: Label, at: Time) fails Refusal<Label, 
 
   @check_retiring(label, at.tick())
   if @labels.tail_from(label, at.tick()) is some(tail) { @erase(label, tail.partner, tail.span) }
-  if not @is_retired(label, at.tick()) { @retired[label] = at }
+  if not @is_retired(label, at.tick()) { @record_retirement(label, at) }
 }
 
 // Lifts a label's retirement, if it has one. That brings back no pairing.
@@ -523,8 +530,9 @@ fn TenureMap.rested_from(self, tick: Int) -> Time fails Refusal<Label, Owner, Ti
 // same change is about to end, so that all of its checks can come before any edit.
 fn TenureMap.check_room(self, label: Label, owner: Owner, span: Span, release: Release<Label>)
     fails Refusal<Label, Owner, Time> {
-  // A pairing that's being ended has time to rest, or else none of it will be left.
-  proved require release.labels.is_empty()
+  // The answer is only right if a pairing that's being ended has time to rest, or none of it is
+  // left.
+  spec is_timely = release.labels.is_empty()
     or release.tick + @rest_ticks <= span.first
     or release.tick == span.first and every holder: Owner {
       not (@pairs(label, holder, span.first - 1) and @pairs(label, holder, span.first))
@@ -532,13 +540,13 @@ fn TenureMap.check_room(self, label: Label, owner: Owner, span: Span, release: R
 
   spec request = release.request(label, owner, span)
 
-  claim if fails refusal {
+  claim if is_timely and fails refusal {
     @is_cause(refusal, label, owner, span.first, span.last)
       and not blames(refusal, release.labels, release.tick)
   }
 
-  claim if fails refusal { @names_first(refusal, request) }
-  claim if succeeds { @has_room(request) }
+  claim if is_timely and fails refusal { @names_first(refusal, request) }
+  claim if is_timely and succeeds { @has_room(request) }
 
   if @retired_at(label) is some(at) and at.tick() <= span.last { fail :retired(label, at) }
 
@@ -548,7 +556,7 @@ fn TenureMap.check_room(self, label: Label, owner: Owner, span: Span, release: R
   }
 
   prove every any_owner: Owner, tick: Int {
-    if span.has(tick) { not @blocks(request, label, any_owner, tick) }
+    if is_timely and span.has(tick) { not @blocks(request, label, any_owner, tick) }
   }
 
   same_owner = @owners.during(owner, span)
@@ -570,7 +578,7 @@ fn TenureMap.check_room(self, label: Label, owner: Owner, span: Span, release: R
   }
 
   prove every any_label: Label, any_owner: Owner, tick: Int {
-    if @blocks(request, any_label, any_owner, tick) {
+    if is_timely and @blocks(request, any_label, any_owner, tick) {
       any stint in nearby {
         stint.span.has(tick) and stint.partner != owner and not release.ends(label, stint.span)
       }
@@ -618,28 +626,40 @@ fn TenureMap.check_room(self, label: Label, owner: Owner, span: Span, release: R
   }
 }
 
+// Every change to who has a label, and every new retirement, goes through these three. A user's
+// release may have to prove the map's rules for their types, so each keeps the rules by itself, and
+// does nothing if it would break one. A `proved require` would bring its callers into that proof.
+// Those check first, and their claims show that nothing they ask for is left undone.
+
 fn TenureMap.record(edit self, label: Label, owner: Owner, span: Span) {
-  proved require @has_room(Request { label, owner, first: span.first, last: span.last })
-  claim every any_label: Label, any_owner: Owner, tick: Int {
-    @pairs(any_label, any_owner, tick)
-      == ((old self).pairs(any_label, any_owner, tick)
-        or any_label == label and any_owner == owner and span.has(tick))
+  claim if (old self).has_room(Request { label, owner, first: span.first, last: span.last }) {
+    every any_label: Label, any_owner: Owner, tick: Int {
+      @pairs(any_label, any_owner, tick)
+        == ((old self).pairs(any_label, any_owner, tick)
+          or any_label == label and any_owner == owner and span.has(tick))
+    }
   }
 
-  @labels.add(label, owner, span)
-  @owners.add(owner, label, span)
+  if @is_retired(label, span.last) or not @owners.is_vacant(owner, span) { return }
+  if @labels.add(label, owner, span, @rest_ticks) { _ = @owners.add(owner, label, span, rest: 0) }
 }
 
 fn TenureMap.erase(edit self, label: Label, owner: Owner, span: Span) {
-  proved require @labels.has_tail(label, owner, span)
-  claim every any_label: Label, any_owner: Owner, tick: Int {
-    @pairs(any_label, any_owner, tick)
-      == ((old self).pairs(any_label, any_owner, tick)
-        and not (any_label == label and any_owner == owner and span.has(tick)))
+  claim if (old self).labels.has_tail(label, owner, span) {
+    every any_label: Label, any_owner: Owner, tick: Int {
+      @pairs(any_label, any_owner, tick)
+        == ((old self).pairs(any_label, any_owner, tick)
+          and not (any_label == label and any_owner == owner and span.has(tick)))
+    }
   }
 
-  @labels.remove_tail(label, owner, span)
-  @owners.remove_tail(owner, label, span)
+  if @labels.remove_tail(label, owner, span) { _ = @owners.remove_tail(owner, label, span) }
+}
+
+fn TenureMap.record_retirement(edit self, label: Label, at: Time) {
+  if @labels.is_vacant(label, Span { first: at.tick(), last: Int.max_value() }) {
+    @retired[label] = at
+  }
 }
 
 // The claims are written in terms of these definitions, which are never compiled.

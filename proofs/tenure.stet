@@ -53,8 +53,8 @@ proof fn owners_stay_apart<Label: Key + Copy + Owned, Owner: Key + Copy + Owned,
     owner == other or later - tick > map.rest_ticks
   }
 
-  // Our own proofs pass without this step or this lemma, but a user's don't if their labels are
-  // single bytes (test/release.sh).
+  // Our own proofs pass without this step or this lemma, but a user's claim about an issue doesn't
+  // if their labels are single bytes.
   prove every first: Int, last: Int, any_label: Label, one: Owner, next: Owner {
     if map.labels.has(any_label, one, first)
         and map.labels.has(any_label, next, last)
