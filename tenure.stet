@@ -79,12 +79,18 @@ pub fn TenureMap.new(rest: Time.Length) -> TenureMap<Label, Owner, Time> {
   claim every label: Label, owner: Owner, tick: Int { not result.pairs(label, owner, tick) }
   claim result.stock().is_empty() and every label: Label { result.retired_at(label) is none }
 
-  rest_ticks = Time.ticks_in(rest)
+  map = TenureMap<Label, Owner, Time>.empty(rest)
 
-  // This step shows that the `require` has ruled the panic out. The test is for the type's `where`,
-  // whose guard can't tell without claims that two calls of `ticks_in` agree.
-  prove rest_ticks >= 0
-  if rest_ticks < 0 { panic("the rest is negative") }
+  // This step shows that the `require` has ruled the panic out.
+  prove map is not none
+  map else panic("the rest is negative")
+}
+
+// If the map were built under `new`'s `require`, a user's release would have to prove that their
+// `ticks_in` ends. So it's built here, and the rest is tested again for the type's `where`.
+fn TenureMap.empty(rest: Time.Length) -> TenureMap<Label, Owner, Time>? {
+  rest_ticks = Time.ticks_in(rest)
+  if rest_ticks < 0 { return none }
 
   TenureMap {
     labels: Side.new(),

@@ -29,6 +29,17 @@ fn main() {
 }
 END
 
+release "one pairing, which must not panic" <<'END'
+must not panic
+
+import local/tenure { TenureMap }
+
+fn main() {
+  var badges = TenureMap<Int, Text, Int>.new(rest: 7)
+  badges.pair(1, "Ann", 0) catch _ {}
+}
+END
+
 for call in $(sed -n 's/^pub fn [A-Za-z]*\.\([a-z_]*\).*/\1/p' "$package"/*.stet); do
   grep -q "\.$call(" "$importers/every_call.txt" || { echo "Add $call to every_call.txt"; exit 1; }
 done
