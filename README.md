@@ -148,7 +148,7 @@ fn load(text: Str) -> Badges {
 - A list of pairings that was saved by itself still loads. Decode it as before, and `pair` each in a new map with the rest that you kept. If that's in a file too, test it as `load` does.
 
 ## Types and costs
-Labels and owners can be of any type that could be a Map's key. Times can be `Date`s, with the rest in days, `Moment`s, with a Duration such as `90m`, or `Int`s. For a kind of your own, implement `Timeline`, **with no gaps in its ticks**, as the next section shows.
+Labels and owners can be of any type that could be a Map's key. Times can be `Date`s, with the rest in days, `Moment`s, with a Duration such as `90m`, or `Int`s. For a kind of your own, implement `Timeline`, **with no gaps in its ticks**, as the next section shows. If your program has claims, read "The one limit on releasing" there too, whatever its kind of time.
 
 A lookup is a hash lookup and a binary search of one history. A million handovers, with lookups of each, took about half a second and 200 MB with Ints. Entering a pairing moves the later ones of its label and its owner, so load very long histories oldest first, as `pairings()` gives them. In reverse the time is quadratic: 100,000 pairings of a single label took 3.5 seconds, and 400,000 took 80.
 
@@ -188,6 +188,18 @@ fn main() {
 }
 ```
 
+### The one limit on releasing
+A program with no claims releases, whatever its types. One with any claim proves the map's main rules again for its own types, which takes some ten seconds for each kind of map. Its `Timeline` may overflow, panic, loop or recurse, and its labels and owners may be recursive. But **keep your own rules away from the map**:
+- No `where` or claim in a label's or an owner's type, or in a part of one, does more than compare values and sizes. So `100 <= it <= 999` is fine, and a call, an `every` or an `any` isn't.
+- No code that calls the map, itself or through other functions, has anything to prove. So it has no claim or proof step, calls nothing with a `proved require`, and doesn't itself build or change a value whose type has a claim.
+
+Many programs outside this limit release anyway. One that doesn't still builds and runs, but `stet prove` and `stet release` end with "the claim at … isn't proved", naming a line of yours or one in deps/local.tenure. Above that they say why, and each reason has a change that keeps your claim.
+
+| Stet says | What to change |
+|-|-|
+| "it depends on `Code`, which isn't proved", where `Code` is your type | Give the map the plain type, such as `Text` in place of `Text where is_valid(it)`. The rest of your program can keep the checked one. |
+| "its proof doesn't get past `Hour.tick`", or that a search got stuck or reached its limit | Move the claim, or the building of the value, to a function that doesn't call the map, and pass it the map's answers. If the claim is about the map itself, give the map Int labels, Int or Text owners and Int times, such as `time.tick()`, which are types that its own proofs cover. |
+
 ## What's proved
 - A label never has two owners at once, an owner never has two labels, and the two lookups always agree.
 - Two different owners of a label are always at least the rest period apart.
@@ -223,12 +235,9 @@ fn main() {
 - The changes, their refusals and the lookups are also compared with a day-by-day model (tests/model.tests), and the answers for a million pairings are checked in a built program (test/large.stet).
 - That long histories of many shapes are entered oldest first, and loaded again, in at most 15 times as long as an ordinary one takes (test/growth.stet).
 - That with two million pairings, listing, issuing and replacing take under 50 ms from 10,000 labels, and under 0.2 ms from 20 (test/issuing.stet). The figures above were measured by hand.
-- That a separate program which adds the package can be released, and then prints what its ordinary build does (test/release.sh and slow/release.sh).
-  - If your program has any claim of its own, its release proves the map's main rules again for your types, which takes up to a minute or so for each kind of map.
-  - One such program is known to be beyond Stet's prover. Its labels are of a recursive type, and its own `Timeline` has a `tick` that may panic. It releases without the claim.
+- That a separate program which adds the package can be released within the limit above, and then prints what its ordinary build does. The scripts named release in test/ and slow/ try some fifty programs, and the two changes for one that's outside the limit.
 
 ## What's checked at run time
-The map panics in three cases:
+The map panics in two cases:
 - `new` is given a negative rest. The `load` above fails before it would pass one.
 - A faulty `Timeline` of your own can't turn a stored tick back into a time, or turns a tick into a time that has another. That's checked for each time that the map works out.
-- A pairing is being ended, but its label or owner has no history, which would be a bug in this package.
