@@ -1,11 +1,7 @@
 # Notes
 
 ## Open questions
-- **Is one known exception to rule 12 acceptable?** A program with a claim of its own has to prove
-  the map's rules again for its types, and Stet's prover gives up on one whose labels are of a
-  recursive type and whose own `tick` may panic. To spare such programs any proof, the map's rules
-  would have to stop being claims on its type, and become a condition of each other claim. We keep
-  them as they are.
+None.
 
 ## Rules that must always hold
 1. A label never has two owners at once, and an owner never has two labels.
@@ -23,7 +19,10 @@
 11. An accepted correction changes whose that one pairing is, and nothing about when any label was
     in use.
 12. A separate program that uses the package can be released, and then gives the same answers as its
-    ordinary build.
+    ordinary build. The one limit is README.md's: a program with claims keeps its own rules away
+    from the map. No `where` or claim in a label's or an owner's type does more than compare values
+    and sizes, and no code that calls the map has anything to prove. The map's main rules stay
+    claims on its type, and are never loosened to spare a release.
 13. No saved text, however it was edited, stops a program that loads it as README.md shows.
 
 ## Other rules

@@ -1,6 +1,6 @@
 #!/bin/sh
-# Releases more programs that have claims of their own. It takes minutes, so run it by hand, from the
-# project's top, after a change to a claim or a proof.
+# Releases more programs that have claims of their own. Run it by hand, from the project's top,
+# after a change to a claim or a proof.
 set -eu
 . test/importers/app.sh
 
