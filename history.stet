@@ -27,11 +27,11 @@ internal spec fn History.has(self, partner: Partner, tick: Int) -> Bool {
   }
 }
 
-// Whether a partner's stint covers a span, and ends with it.
+// Whether a partner's stint covers a span, and ends with it. This and Side's go over a range, since
+// a user's proof can't apply `every tick: Int` here if partners are tuples that hold an optional.
 internal spec fn History.has_tail(self, partner: Partner, span: Span) -> Bool {
-  (every tick: Int {
-    if span.has(tick) { @has(partner, tick) }
-  }) and not @has(partner, span.last + 1)
+  (every tick in span.first..=span.last { @has(partner, tick) })
+    and not @has(partner, span.last + 1)
 }
 
 internal fn History.new() -> History<Partner> { History { stints: [] } }

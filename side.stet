@@ -13,9 +13,8 @@ internal spec fn Side.has(self, name: Name, partner: Partner, tick: Int) -> Bool
 }
 
 internal spec fn Side.has_tail(self, name: Name, partner: Partner, span: Span) -> Bool {
-  (every tick: Int {
-    if span.has(tick) { @has(name, partner, tick) }
-  }) and not @has(name, partner, span.last + 1)
+  (every tick in span.first..=span.last { @has(name, partner, tick) })
+    and not @has(name, partner, span.last + 1)
 }
 
 // Whether a name has a stint's partner for all of its span, and not a tick more either way.
