@@ -430,8 +430,12 @@ pub fn TenureMap.correct(edit self, label: Label, at: Time, to: Owner) -> Owner
 
   // Without this step, showing that none of the pairing will be left takes a long search.
   prove @pairs(label, mistake.partner, mistake.span.first)
-  @check_room(label, to, mistake.span, Release { labels: [label], tick: mistake.span.first })
+  release = Release { labels: [label], tick: mistake.span.first }
+  @check_room(label, to, mistake.span, release)
 
+  // A user's claim about a correction needs these steps if their labels are single bytes.
+  prove @has_room(release.request(label, to, mistake.span))
+  prove @labels.has_tail(label, mistake.partner, mistake.span)
   @erase(label, mistake.partner, mistake.span)
   prove @accepts(label, to, mistake.span.first, mistake.span.last)
   @record(label, to, mistake.span)
@@ -567,6 +571,16 @@ fn TenureMap.check_room(self, label: Label, owner: Owner, span: Span, release: R
 
   same_owner = @owners.during(owner, span)
   if same_owner.first_where(stint => not release.ends(stint.partner, stint.span)) is some(stint) {
+    // A user's claim may need this step if their labels are single bytes.
+    prove every any_label: Label, tick: Int {
+      if is_timely
+          and span.has(tick)
+          and @owners.has(owner, any_label, tick)
+          and tick < stint.span.first {
+        release.labels.has(any_label) and @keeps(any_label, owner, release.tick, tick)
+      }
+    }
+
     fail :owner_taken(pairing_of(stint.partner, owner, stint.span))
   }
 
@@ -628,6 +642,11 @@ fn TenureMap.check_room(self, label: Label, owner: Owner, span: Span, release: R
   }
 
   if later is some(stint) and stint.partner != owner {
+    // A user's claim may need this step if their labels are single bytes.
+    prove every any_label: Label, any_owner: Owner, tick: Int {
+      if is_timely and @blocks(request, any_label, any_owner, tick) { stint.span.first <= tick }
+    }
+
     fail :too_close_before(pairing_of(label, stint.partner, stint.span))
   }
 }
