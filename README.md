@@ -235,7 +235,7 @@ Many programs outside this limit release anyway. One that doesn't still builds a
 - The changes, their refusals and the lookups are also compared with a day-by-day model (tests/model.tests), and the answers for a million pairings are checked in a built program (test/large.stet).
 - That long histories of many shapes are entered oldest first, and loaded again, in at most 15 times as long as an ordinary one takes (test/growth.stet).
 - That with two million pairings, listing, issuing and replacing take under 50 ms from 10,000 labels, and under 0.2 ms from 20 (test/issuing.stet). The figures above were measured by hand.
-- That a separate program which adds the package can be released within the limit above, and then prints what its ordinary build does. The scripts named release in test/ and slow/ try some fifty programs, and the two changes for one that's outside the limit.
+- That a separate program which adds the package can be released within the limit above, and then prints what its ordinary build does. The scripts named release in test/ and slow/ try some sixty programs, and the two changes for one that's outside the limit.
 
 ## What's checked at run time
 The map panics in two cases:
