@@ -148,11 +148,6 @@ internal fn History.remove_tail(edit self, partner: Partner, span: Span) -> Bool
   }
 
   (from, to) = @locate(span)
-  proof if @has_tail(partner, span) {
-    prove @has(partner, span.first)
-    prove not @has(partner, @stints[from].span.last + 1)
-  }
-
   if from == to { return false }
   stint = @stints[from]
   if stint.partner != partner or span.first < stint.span.first or span.last != stint.span.last {

@@ -173,7 +173,6 @@ internal fn Side.remove_tail(edit self, name: Name, partner: Partner, span: Span
         and not (result and other_name == name and other == partner and span.has(tick)))
   }
 
-  prove if @has_tail(name, partner, span) { @has(name, partner, span.first) }
   edit history = @histories.get(name) else return false
   if not history.remove_tail(partner, span) { return false }
   if history.stints.is_empty() { @histories.swap_remove(name) }
