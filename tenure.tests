@@ -1,8 +1,4 @@
-type Badges = TenureMap<Int, Text, Int>
-
-fn held(label: Int, owner: Str, start: Int, end: Int? = none) -> Pairing<Int, Text, Int> {
-  Pairing { label, owner, start, end }
-}
+import ./tests/helpers { Badges, held }
 
 test "a pairing includes its start and not its end, from both sides" {
   var badges = Badges.new(rest: 0)

@@ -1,18 +1,6 @@
 // Puts pairings under their right owners, as an importer would.
 
-import tenure { Pairing, TenureMap }
-
-type Badges = TenureMap<Int, Text, Int>
-
-fn held(label: Int, owner: Str, start: Int, end: Int? = none) -> Pairing<Int, Text, Int> {
-  Pairing { label, owner, start, end }
-}
-
-fn entered(pairings: [Pairing<Int, Text, Int>], rest: Int = 7) -> Badges {
-  var badges = Badges.new(rest)
-  for next in pairings { badges.pair(next.label, next.owner, next.start, next.end) }
-  badges
-}
+import ./helpers { entered, held }
 
 test "any time within a pairing corrects the whole of it" {
   var badges = entered([held(1, "Ann", 0, 20)])

@@ -1,19 +1,7 @@
 // Follows README.md's steps for the jobs that take more than one call.
 
-import tenure { Pairing, TenureMap }
-
-type Badges = TenureMap<Int, Text, Int>
-
-fn held(label: Int, owner: Str, start: Int, end: Int? = none) -> Pairing<Int, Text, Int> {
-  Pairing { label, owner, start, end }
-}
-
-fn stocked(labels: [Int], pairings: [Pairing<Int, Text, Int>]) -> Badges {
-  var badges = Badges.new(rest: 7)
-  for label in labels { badges.add_to_stock(label) }
-  for next in pairings { badges.pair(next.label, next.owner, next.start, next.end) }
-  badges
-}
+import tenure { Pairing }
+import ./helpers { Badges, Held, entered, held, stocked }
 
 fn stop_lost(edit badges: Badges, label: Int, at: Int) {
   bookings = badges.label_history(label).filter(booking => booking.start > at)
@@ -56,7 +44,7 @@ fn enter(edit badges: Badges, label: Int, entries: [Entry]) {
 }
 
 test "a lost badge can always be stopped, and nobody loses a day" (entries: List<Entry>, at: Day) {
-  var badges = stocked([1, 2, 3, 4], [])
+  var badges = stocked([1, 2, 3, 4])
   enter(edit badges, 1, entries)
   before = copy badges
 
@@ -70,7 +58,7 @@ test "a lost badge can always be stopped, and nobody loses a day" (entries: List
 }
 
 // Mends two pairings that were entered the wrong way round.
-fn uncross(edit badges: Badges, one: Pairing<Int, Text, Int>, other: Pairing<Int, Text, Int>) {
+fn uncross(edit badges: Badges, one: Held, other: Held) {
   badges.release(one.label, at: one.start)
   badges.release(other.label, at: other.start)
   badges.pair(one.label, other.owner, one.start, one.end)
@@ -79,7 +67,7 @@ fn uncross(edit badges: Badges, one: Pairing<Int, Text, Int>, other: Pairing<Int
 
 test "two badges that were entered the wrong way round are mended with their dates" {
   (one, other) = (held(1, "Ann", 0, 20), held(2, "Bob", 0, 20))
-  var badges = stocked([], [one, other])
+  var badges = entered([one, other])
   expect badges.correct(1, at: 5, to: "Bob") fails :owner_taken(obstacle) and obstacle == other
   expect badges.correct(2, at: 5, to: "Ann") fails :owner_taken(obstacle) and obstacle == one
 
@@ -89,14 +77,14 @@ test "two badges that were entered the wrong way round are mended with their dat
 }
 
 test "a swap doesn't mend them, since the badges rest" {
-  var badges = stocked([], [held(1, "Ann", 0, 20), held(2, "Bob", 0, 20)])
+  var badges = entered([held(1, "Ann", 0, 20), held(2, "Bob", 0, 20)])
   expect badges.swap(1, 2, at: 0) == 7
   expect badges.owner_history("Ann") == [held(2, "Ann", 7, 20)]
   expect badges.owner_history("Bob") == [held(1, "Bob", 7, 20)]
 }
 
 test "any such mix-up is mended to the true record" (ones: List<Entry>, others: List<Entry>) {
-  var truth = stocked([], [])
+  var truth = entered([])
   enter(edit truth, 1, ones)
   enter(edit truth, 2, others)
   for true_one in truth.label_history(1) {
@@ -106,7 +94,7 @@ test "any such mix-up is mended to the true record" (ones: List<Entry>, others: 
       right = truth.pairings().filter(pairing => pairing != true_one and pairing != true_other)
 
       // The map would have refused some mistakes when they were made.
-      var badges = stocked([], right + [one, other]) catch _ { continue }
+      var badges = entered(right + [one, other]) catch _ { continue }
       uncross(edit badges, one, other)
       expect badges == truth
     }

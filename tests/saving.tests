@@ -3,6 +3,7 @@
 import json { Json }
 import tenure { Pairing, Retirement, TenureMap }
 import time { Date }
+import ./helpers { front_desk }
 
 type Badges = TenureMap<Int, Text, Date>
 
@@ -39,13 +40,19 @@ fn day(number: Int) -> Date {
   Date { year: 2026, month: 1, day: 1 }.plus_days(number) else panic("the tests' days are near")
 }
 
+// Returns a map with the same rest, stock and pairings as one whose times are numbers of days.
+fn dated(numbered: helpers.Badges) -> Badges {
+  var badges = Badges.new(numbered.rest)
+  for label in numbered.stock() { badges.add_to_stock(label) }
+  for held in numbered.pairings() {
+    badges.pair(held.label, held.owner, day(held.start), held.end.map(day))
+  }
+
+  badges
+}
+
 test "a map that's saved and loaded gives the same answers" {
-  var badges = Badges.new(rest: 7)
-  for label in [5, 3, 1, 2, 4, 3] { badges.add_to_stock(label) }
-  badges.pair(1, "Ann", day(0), day(10))
-  badges.pair(2, "Bob", day(0), day(20))
-  badges.pair(3, "Cy", day(0), day(10))
-  badges.pair(4, "Di", day(0), day(28))
+  var badges = dated(front_desk())
   badges.retire(5, at: day(60))
   badges.retire(9, at: day(0))
 

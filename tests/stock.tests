@@ -1,26 +1,6 @@
 // Lists and issues the labels in a stock, as an importer would.
 
-import tenure { Pairing, TenureMap }
-
-type Badges = TenureMap<Int, Text, Int>
-
-fn held(label: Int, owner: Str, start: Int, end: Int? = none) -> Pairing<Int, Text, Int> {
-  Pairing { label, owner, start, end }
-}
-
-fn stocked(labels: [Int], pairings: [Pairing<Int, Text, Int>] = [], rest: Int = 7) -> Badges {
-  var badges = Badges.new(rest)
-  for label in labels { badges.add_to_stock(label) }
-  for each in pairings { badges.pair(each.label, each.owner, each.start, each.end) }
-  badges
-}
-
-fn front_desk() -> Badges {
-  stocked(
-    [5, 3, 1, 2, 4, 3],
-    [held(1, "Ann", 0, 10), held(2, "Bob", 0, 20), held(3, "Cy", 0, 10), held(4, "Di", 0, 28)],
-  )
-}
+import ./helpers { front_desk, held, stocked }
 
 test "the stock keeps its order, and adding a label again changes nothing" {
   expect front_desk().stock() == [5, 3, 1, 2, 4]
