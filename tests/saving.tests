@@ -1,4 +1,4 @@
-// Saves and loads all of a map in the way that README.md gives.
+// Saves and loads a map, or just its pairings. `Saved`, `save` and `load` are README.md's.
 
 import json { Json }
 import tenure { Pairing, Retirement, TenureMap }
@@ -93,6 +93,38 @@ test "the JSON that all of a map is saved as doesn't change" {
 test "a file that's edited to give someone a retired label is refused, and not cut to fit" {
   edited = lost_badge.replace(`"at":"2026-01-11"`, `"at":"2026-01-05"`)
   expect load(edited) fails :retired(1, _)
+}
+
+// Pairings can also be saved by themselves, with no rest, stock or retirements.
+data Register is Json { pairings: List<Pairing<Int, Text, Date>> }
+
+test "a list of pairings can be saved as JSON and read back" {
+  var badges = Badges.new(rest: 7), loaded = copy badges
+  badges.pair(7, "Ann", Date { year: 2026, month: 1, day: 5 })
+  _ = badges.hand_over(7, "Bob", Date { year: 2026, month: 3, day: 1 })
+  saved = json.encode(Register { pairings: badges.pairings() })
+  for held in json.decode<Register>(saved).pairings {
+    loaded.pair(held.label, held.owner, held.start, held.end)
+  }
+
+  expect loaded.pairings() == badges.pairings()
+}
+
+// A round trip would still pass if a field were renamed, and users' saved files would be misread.
+test "the JSON that a list of pairings is saved as doesn't change" {
+  var badges = Badges.new(rest: 7)
+  badges.pair(7, "Ann", Date { year: 2026, month: 1, day: 5 })
+  _ = badges.hand_over(7, "Bob", Date { year: 2026, month: 3, day: 1 })
+  saved = `{"pairings":[{"label":7,"owner":"Ann","start":"2026-01-05","end":"2026-03-01"},`
+    + `{"label":7,"owner":"Bob","start":"2026-03-08"}]}`
+  expect json.encode(Register { pairings: badges.pairings() }) == saved
+  expect json.decode<Register>(saved).pairings == badges.pairings()
+}
+
+test "a strict read refuses a misspelled end, which a plain one takes to mean for good" {
+  edited = `{"pairings":[{"label":7,"owner":"Ann","start":"2026-01-05","End":"2026-03-01"}]}`
+  expect json.decode<Register>(edited).pairings[0].end is none
+  expect json.decode_strict<Register>(edited) fails json.Error { .. }
 }
 
 test "a list of pairings that was saved before there were stocks still loads" {

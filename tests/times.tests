@@ -1,6 +1,5 @@
 // Uses the map with each kind of time, as an importer would.
 
-import json { Json }
 import sim
 import tasks
 import tenure { Pairing, TenureMap }
@@ -34,37 +33,6 @@ test "an issue's earliest start can be the calendar's last day, and not pass it"
   expect badges.issue("Bob", first) fails :none_free(start) and start == last
   badges.pair(7, "Ann", Date { ..last, day: 30 }, last)
   expect badges.issue("Bob", first) fails :none_free(none)
-}
-
-data Register is Json { pairings: List<Pairing<Int, Text, Date>> }
-
-test "a map can be saved as JSON and read back" {
-  var badges = TenureMap<Int, Text, Date>.new(rest: 7), loaded = copy badges
-  badges.pair(7, "Ann", Date { year: 2026, month: 1, day: 5 })
-  _ = badges.hand_over(7, "Bob", Date { year: 2026, month: 3, day: 1 })
-  saved = json.encode(Register { pairings: badges.pairings() })
-  for held in json.decode<Register>(saved).pairings {
-    loaded.pair(held.label, held.owner, held.start, held.end)
-  }
-
-  expect loaded.pairings() == badges.pairings()
-}
-
-// A round trip would still pass if a field were renamed, and users' saved files would be misread.
-test "the JSON that a map is saved as doesn't change" {
-  var badges = TenureMap<Int, Text, Date>.new(rest: 7)
-  badges.pair(7, "Ann", Date { year: 2026, month: 1, day: 5 })
-  _ = badges.hand_over(7, "Bob", Date { year: 2026, month: 3, day: 1 })
-  saved = `{"pairings":[{"label":7,"owner":"Ann","start":"2026-01-05","end":"2026-03-01"},`
-    + `{"label":7,"owner":"Bob","start":"2026-03-08"}]}`
-  expect json.encode(Register { pairings: badges.pairings() }) == saved
-  expect json.decode<Register>(saved).pairings == badges.pairings()
-}
-
-test "a strict read refuses a misspelled end, which a plain one takes to mean for good" {
-  edited = `{"pairings":[{"label":7,"owner":"Ann","start":"2026-01-05","End":"2026-03-01"}]}`
-  expect json.decode<Register>(edited).pairings[0].end is none
-  expect json.decode_strict<Register>(edited) fails json.Error { .. }
 }
 
 data Season { year: u16 }
