@@ -1,4 +1,4 @@
-import ./tests/helpers { Badges, held }
+import ./tests/helpers { Badges, entered, held }
 
 test "a pairing includes its start and not its end, from both sides" {
   var badges = Badges.new(rest: 0)
@@ -193,6 +193,12 @@ test "a handover waits for the label to rest, and no longer" {
   expect badges.pairings() == [held(7, "Ann", 0, 10), held(7, "Bob", 10 + rest)]
 }
 
+test "a handover at a pairing's very start removes it, and still waits out the rest" {
+  var badges = entered([held(1, "Ann", 10, 30)])
+  expect badges.hand_over(1, to: "Bob", at: 10) == 17
+  expect badges.pairings() == [held(1, "Bob", 17)]
+}
+
 test "a refused handover leaves the label with its owner" {
   var badges = Badges.new(rest: 3)
   badges.pair(7, "Ann", 0, 20)
@@ -220,6 +226,13 @@ test "a swap rests both labels, and each owner keeps their own end" {
   expect badges.swap(7, 8, at: 10) == 10 + rest
   expect badges.owner_history("Ann") == [held(7, "Ann", 0, 10), held(8, "Ann", 10 + rest, 20)]
   expect badges.owner_history("Bob") == [held(8, "Bob", 5, 10), held(7, "Bob", 10 + rest)]
+}
+
+test "a swap at a pairing's very start removes it, and still waits out the rest" {
+  var badges = entered([held(1, "Ann", 10, 30), held(2, "Bob", 0, 40)])
+  expect badges.swap(1, 2, at: 10) == 17
+  expect badges.owner_history("Ann") == [held(2, "Ann", 17, 30)]
+  expect badges.owner_history("Bob") == [held(2, "Bob", 0, 10), held(1, "Bob", 17, 40)]
 }
 
 test "with no rest, a second swap at the same time undoes the first" {
@@ -318,6 +331,15 @@ test "a later pairing stops a retirement, and of two retirements the earlier sta
   badges.retire(1, at: 50)
   expect badges.retired_at(1) == 50
   expect badges.pairings() == [held(1, "Ann", 0, 20), held(1, "Bob", 40, 50)]
+}
+
+test "a label that's reinstated can be retired again at a later time" {
+  var badges = Badges.new(rest: 7)
+  badges.retire(1, at: 50)
+  badges.reinstate(1)
+  badges.retire(1, at: 90)
+  expect badges.pair(1, "Ann", 60, 91) fails :retired(1, 90)
+  expect badges.pair(1, "Ann", 60, 90) succeeds
 }
 
 test "a retirement is named after an empty period, and before an overlap" {

@@ -29,6 +29,18 @@ test "with no badge to replace it, a lost one can still be retired" {
   expect badges.owner_history("Ann") == [held(1, "Ann", 0, 10)]
 }
 
+test "with no other badge, a withdrawn booking waits until one is added to the stock" {
+  var badges = stocked([1], [held(1, "Ann", 0, 20), held(1, "Bob", 100, 120)])
+  badges.release(1, at: 100)
+  expect badges.replace(1, at: 10) fails :none_free(none)
+  expect badges.retire(1, at: 10) succeeds
+  expect badges.issue("Bob", 100, 120) fails :none_free(none)
+
+  badges.add_to_stock(2)
+  expect badges.issue("Bob", 100, 120) == 2
+  expect badges.pairings() == [held(1, "Ann", 0, 10), held(2, "Bob", 100, 120)]
+}
+
 type Day = Int where 0 <= it <= 60
 type Person = ann | bob | cy
 
@@ -74,6 +86,16 @@ test "two badges that were entered the wrong way round are mended with their dat
   uncross(edit badges, one, other)
   expect badges.pairings().sorted_by(pairing => pairing.label)
     == [held(1, "Bob", 0, 20), held(2, "Ann", 0, 20)]
+}
+
+test "if the last step is refused on a copy, the map itself is as it was" {
+  (one, other, third) = (held(1, "Ann", 0, 20), held(2, "Bob", 0, 40), held(3, "Ann", 30, 50))
+  badges = entered([one, other, third])
+
+  var draft = copy badges
+  expect uncross(edit draft, one, other) fails :owner_taken(obstacle) and obstacle == third
+  expect draft.pairings() == [held(1, "Bob", 0, 20), third]
+  expect badges == entered([one, other, third])
 }
 
 test "a swap doesn't mend them, since the badges rest" {

@@ -90,6 +90,16 @@ test "the JSON that all of a map is saved as doesn't change" {
   expect save(load(lost_badge)) == lost_badge
 }
 
+test "a file with repeats and touching periods loads, and is saved without them" {
+  untidy = `{"rest":7,"stock":[2,1,2],`
+    + `"retirements":[{"label":1,"at":"2026-06-01"},{"label":1,"at":"2026-09-01"}],`
+    + `"pairings":[{"label":1,"owner":"Ann","start":"2026-02-01","end":"2026-03-01"},`
+    + `{"label":1,"owner":"Ann","start":"2026-01-01","end":"2026-02-01"}]}`
+  tidy = `{"rest":7,"stock":[2,1],"retirements":[{"label":1,"at":"2026-06-01"}],`
+    + `"pairings":[{"label":1,"owner":"Ann","start":"2026-01-01","end":"2026-03-01"}]}`
+  expect save(load(untidy)) == tidy
+}
+
 test "a file that's edited to give someone a retired label is refused, and not cut to fit" {
   edited = lost_badge.replace(`"at":"2026-01-11"`, `"at":"2026-01-05"`)
   expect load(edited) fails :retired(1, _)

@@ -123,6 +123,20 @@ test "a lost label is retired and replaced together, or not at all" {
   expect badges.retired_at(1) == 47
 }
 
+test "a replacement may be the owner's earlier label, and joins that pairing if it touches it" {
+  badges = stocked([1, 2, 3], [held(2, "Ann", 0, 10), held(1, "Ann", 10, 30)])
+
+  var lost_later = copy badges
+  expect lost_later.replace(1, at: 12) == 2
+  expect lost_later.owner_history("Ann")
+    == [held(2, "Ann", 0, 10), held(1, "Ann", 10, 12), held(2, "Ann", 12, 30)]
+
+  var lost_at_once = copy badges
+  expect lost_at_once.replace(1, at: 10) == 2
+  expect lost_at_once.owner_history("Ann") == [held(2, "Ann", 0, 30)]
+  expect lost_at_once.retired_at(1) == 10
+}
+
 test "a replacement is refused as its retiring is, before it's refused as its issue is" {
   var badges = stocked([1], [held(1, "Ann", 0, 20), held(1, "Bob", 40)])
   expect badges.replace(1, at: 30) fails :not_held(1)
