@@ -228,7 +228,7 @@ Many programs outside this limit release anyway. One that doesn't still builds a
 ## What's only tested
 - The exact words of each `Refusal` and of `BackwardSpan`.
 - The exact JSON that a map is saved as, and that `load` reads back the text that `save` wrote.
-- That no edited text stops `load`. Its own guards are proved (test/release.sh), but the JSON reader is only tried on edited files.
+- That no edited text stops `load`. Its own guards are proved (test/release_readme.sh), but the JSON reader is only tried on edited files.
 - The steps for stopping a lost label and for mending two that were entered the wrong way round (tests/mending.tests).
 - The order of possible owners and labels.
 - Which reason a handover or a swap gives when it has several, and one of them is `:not_held`, `:same_owner`, `:out_of_time` or `:empty_period`.

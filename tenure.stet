@@ -7,7 +7,7 @@
 pub module
 
 // Each guard has to be ruled out by the code around it, and not by a claim, or a program that uses
-// the package may not be released. test/release.sh checks that.
+// the package may not be released. test/check_source.sh checks that.
 must only panic explicitly
 
 part stock, proofs/tenure

@@ -1,20 +1,15 @@
 #!/bin/sh
-# Checks that programs with their own kind of time release, with a claim of their own or without.
+# Checks that a program with a claim releases, however little the prover can tell about its types.
+# slow/release_every_kind.sh tries many more.
 set -eu
 . test/importers/app.sh
 
-# Releases the program on standard input both ways. Each has to print 1.
-release_both_ways() {
-  cat > program.txt
-  release "$1" < program.txt
-  echo 1 | diff - released.txt
-  with_claim < program.txt | release "$1, with a claim"
-  echo 1 | diff - released.txt
-}
+program byte_labels | with_claim | release "byte_labels, with a claim" 10
+for name in wide_weeks hours recursive_labels; do
+  program "$name" | with_claim | release "$name, with a claim" 1
+done
 
-release_both_ways "working days whose tick may overflow" < "$importers/wide_weeks.txt"
-release_both_ways "text labels and hours" < "$importers/hours.txt"
-{
-  sed 's/TenureMap<Text/TenureMap<Group/; s/"A")/:member(1))/' "$importers/hours.txt"
-  echo 'type Group = member(u8) | team(List<Group>)'
-} | release_both_ways "recursive labels and hours"
+release_kind groups bytes Looped
+release_kind bytes texts Shift
+release_kind colors tags Nested
+release_kind tuples extensions Counted

@@ -1,8 +1,12 @@
 #!/bin/sh
-# Releases a program with a claim for each kind of label with each kind of time. It takes minutes, so
-# run it by hand, from the project's top, after a change to a claim or a proof.
+# Checks that a program with a claim releases, for each kind of label with each kind of time, and
+# when it makes every call. Run it by hand, from the project's top.
 set -eu
 . test/importers/app.sh
+
+for name in three_maps open_days odd_types; do
+  program "$name" | with_claim | release "$name, with a claim"
+done
 
 # Each kind also takes a turn as the owner.
 owners=tags

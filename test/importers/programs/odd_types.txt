@@ -2,34 +2,13 @@
 
 import json { Json }
 import time { Date }
-import local/tenure/timeline { Timeline }
 import ./every_call { make_every_call }
+import ./kinds { Extension, Group, Hour }
 
-type Group is Json = member(u8) | team(List<Group>)
-type Extension = Int where 100 <= it <= 999
 data Tag is Json { site: Text, number: u16? }
-data Hour is Json { count: F64 }
 
 Tag is Shown {
   fn text(self) -> Text { @site }
-}
-
-Group is Shown {
-  fn text(self) -> Text {
-    json.encode_deep(self) catch _ { "a large team" }
-  }
-}
-
-Hour is Shown {
-  fn text(self) -> Text { "hour {@count}" }
-}
-
-Hour is Timeline {
-  Length = F64
-
-  fn tick(self) -> Int { @count.to_int() else panic("that isn't an hour") }
-  fn from_tick(tick: Int) -> Hour? { Hour { count: F64(try u16.of(tick)) } }
-  fn ticks_in(length: F64) -> Int { length.to_int() else panic("that isn't a rest") }
 }
 
 fn hour(number: Int) -> Hour { Hour { count: F64(number) } }

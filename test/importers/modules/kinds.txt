@@ -1,12 +1,18 @@
-// Kinds of label, owner and time that the prover finds hard, and every change to a map of them.
+// Kinds of label, owner and time that the prover finds hard.
 
-import local/tenure { TenureMap }
+import json { Json }
 import local/tenure/timeline { Timeline }
 
 pub type Color = red | green | blue
-pub type Group = member(u8) | team(List<Group>)
+pub type Group is Json = member(u8) | team(List<Group>)
 pub type Extension = Int where 100 <= it <= 999
 pub data Tag { site: Text, number: u16? } where site.size < 10
+
+pub Group is Shown {
+  fn text(self) -> Text {
+    json.encode_deep(self) catch _ { "a large team" }
+  }
+}
 
 pub const ints: List<Int> = [1, 2, 3]
 pub const bytes: List<u8> = [1, 2, 3]
@@ -65,24 +71,17 @@ pub Nested is Timeline {
   fn from_tick(tick: Int) -> Nested? { Nested { number: count_down(tick) } }
 }
 
-pub fn at<Time: Timeline>(tick: Int) -> Time { Time.from_tick(tick) else panic("the ticks are near") }
+// They're worked out from floats, and may panic.
+pub data Hour is Json { count: F64 }
 
-pub fn make_every_change<Label: Key + Copy + Owned, Owner: Key + Copy + Owned, Time: Timeline>(
-  labels: [Label],
-  owners: [Owner],
-  start: Time,
-  rest: Time.Length,
-) {
-  var map = TenureMap<Label, Owner, Time>.new(rest)
-  for label in labels { map.add_to_stock(label) }
-  map.pair(labels[0], owners[0], start)
-  _ = map.issue(owners[1], start)
-  _ = map.hand_over(labels[0], to: owners[2], at: at(20))
-  _ = map.swap(labels[0], labels[1], at(40))
-  _ = map.correct(labels[0], start, to: owners[2])
-  _ = map.replace(labels[1], at(60))
-  map.release(labels[0], at(70))
-  map.retire(labels[2], at(80))
-  map.reinstate(labels[1])
-  Console.print("{map.pairings().size} {map.retirements().size}")
+pub Hour is Shown {
+  fn text(self) -> Text { "hour {@count}" }
+}
+
+pub Hour is Timeline {
+  Length = F64
+
+  fn tick(self) -> Int { @count.to_int() else panic("that isn't an hour") }
+  fn from_tick(tick: Int) -> Hour? { Hour { count: F64(try u16.of(tick)) } }
+  fn ticks_in(length: F64) -> Int { length.to_int() else panic("that isn't a rest") }
 }

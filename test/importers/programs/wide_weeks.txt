@@ -1,3 +1,5 @@
+// Issues a label in working days whose tick may overflow.
+
 import local/tenure { TenureMap }
 import local/tenure/timeline { Timeline }
 
