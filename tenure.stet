@@ -2,7 +2,10 @@
 // such as badge numbers, phone extensions and radio tags. It's one-to-one at every moment.
 //
 // A period includes its start, and not its end. A change that's refused changes nothing.
-// The calls that choose a label from a stock are in stock.stet.
+//
+// This file has the map's rules and its public calls, but for those in stock.stet, which choose a
+// label from a stock. A change first asks checks.stet whether it's refused, and is then made by
+// edits.stet. The terms that the claims use are in definitions/.
 
 pub module
 
@@ -10,7 +13,7 @@ pub module
 // the package may not be released. test/check_source.sh checks that.
 must only panic explicitly
 
-part stock, definitions/map, definitions/stock, proofs/tenure
+part stock, checks, edits, definitions/map, definitions/stock, proofs/tenure
 
 import ./history { Stint }
 import ./pairing {
@@ -64,13 +67,6 @@ pub type TenureMap<Label: Key + Copy + Owned, Owner: Key + Copy + Owned, Time: T
     identical(@retired, old @retired)
   }
 
-// The labels that a change is about to release, and when.
-data Release<Label> { labels: List<Label>, tick: Int }
-
-fn Release.ends<Label: Equal>(self, label: Label, span: Span) -> Bool {
-  span.has(@tick) and @labels.has(label)
-}
-
 // Returns an empty map. `rest` is how long a label has to be unused before it goes to a different
 // owner: a number of days for Dates, a Duration for Moments, and a number for Ints. It may be zero.
 pub fn TenureMap.new(rest: Time.Length) -> TenureMap<Label, Owner, Time> {
@@ -84,22 +80,6 @@ pub fn TenureMap.new(rest: Time.Length) -> TenureMap<Label, Owner, Time> {
   // This step shows that the `require` has ruled the panic out.
   prove map is not none
   map else panic("the rest is negative")
-}
-
-// If the map were built under `new`'s `require`, a user's release would have to prove that their
-// `ticks_in` ends. So it's built here, and the rest is tested again for the type's `where`.
-fn TenureMap.empty(rest: Time.Length) -> TenureMap<Label, Owner, Time>? {
-  rest_ticks = Time.ticks_in(rest)
-  if rest_ticks < 0 { return none }
-
-  TenureMap {
-    labels: Side.new(),
-    owners: Side.new(),
-    stocked: Set(),
-    retired: Map(),
-    rest,
-    rest_ticks,
-  }
 }
 
 // Returns who had a label at a time.
@@ -496,193 +476,4 @@ pub fn TenureMap.retirements(self) -> List<Retirement<Label, Time>> {
   claim result.all_distinct(retired => retired.label)
 
   @retired.map((label, at) => Retirement { label, at })
-}
-
-// Fails if a label has a pairing that starts after a tick.
-fn TenureMap.check_retiring(self, label: Label, tick: Int) fails Refusal<Label, Owner, Time> {
-  claim if fails refusal { @stops_retiring(refusal, label, tick) }
-  claim succeeds == @can_retire(label, tick)
-
-  if @labels.first_after(label, tick) is some(stint) {
-    prove @pairs(label, stint.partner, stint.span.first)
-      and not @keeps(label, stint.partner, tick, stint.span.first)
-    fail :label_taken(pairing_of(label, stint.partner, stint.span))
-  }
-}
-
-fn TenureMap.is_retired(self, label: Label, tick: Int) -> Bool {
-  @retired_at(label) is some(at) and at.tick() <= tick
-}
-
-// Returns what a label's owner would give up by releasing it at a tick.
-fn TenureMap.tail_from(self, label: Label, first: Int) -> Stint<Owner>
-    fails Refusal<Label, Owner, Time> {
-  claim if succeeds {
-    every owner: Owner, tick: Int {
-      @keeps(label, owner, first, tick) == (owner == result.partner and result.span.has(tick))
-    }
-  }
-
-  prove every owner: Owner, tick: Int {
-    if @keeps(label, owner, first, tick) { @pairs(label, owner, first) }
-  }
-
-  @labels.tail_from(label, first) else fail :not_held(label)
-}
-
-// Returns the first time that a label can be reused, if it's released at a tick.
-fn TenureMap.rested_from(self, tick: Int) -> Time fails Refusal<Label, Owner, Time> {
-  rested = tick.checked_add(@rest_ticks) else fail :out_of_time
-  time_with_tick<Time>(rested) else fail :out_of_time
-}
-
-// Fails if a retirement or a stored pairing is in the way of a new one. It overlooks those that the
-// same change is about to end, so that all of its checks can come before any edit.
-fn TenureMap.check_room(self, label: Label, owner: Owner, span: Span, release: Release<Label>)
-    fails Refusal<Label, Owner, Time> {
-  // The answer is only right if a pairing that's being ended has time to rest, or none of it is
-  // left.
-  spec is_timely = release.labels.is_empty()
-    or release.tick + @rest_ticks <= span.first
-    or release.tick == span.first and every holder: Owner {
-      not (@pairs(label, holder, span.first - 1) and @pairs(label, holder, span.first))
-    }
-
-  spec request = release.request(label, owner, span)
-
-  claim if is_timely and fails refusal {
-    @is_cause(refusal, label, owner, span.first, span.last)
-      and not blames(refusal, release.labels, release.tick)
-  }
-
-  claim if is_timely and fails refusal { @names_first(refusal, request) }
-  claim if is_timely and succeeds { @has_room(request) }
-
-  if @retired_at(label) is some(at) and at.tick() <= span.last { fail :retired(label, at) }
-
-  same_label = @labels.during(label, span)
-  if same_label.first_where(stint => not release.ends(label, stint.span)) is some(stint) {
-    fail :label_taken(pairing_of(label, stint.partner, stint.span))
-  }
-
-  prove every any_owner: Owner, tick: Int {
-    if is_timely and span.has(tick) { not @blocks(request, label, any_owner, tick) }
-  }
-
-  same_owner = @owners.during(owner, span)
-  if same_owner.first_where(stint => not release.ends(stint.partner, stint.span)) is some(stint) {
-    // A user's claim may need this step if their labels are single bytes.
-    prove every any_label: Label, tick: Int {
-      if is_timely
-          and span.has(tick)
-          and @owners.has(owner, any_label, tick)
-          and tick < stint.span.first {
-        release.labels.has(any_label) and @keeps(any_label, owner, release.tick, tick)
-      }
-    }
-
-    fail :owner_taken(pairing_of(stint.partner, owner, stint.span))
-  }
-
-  nearby = @labels.during(label, span.widened(@rest_ticks))
-
-  // Any overlap that's left is being released, so only another owner's nearby stint can block.
-  prove every stint in nearby {
-    if stint.span.overlaps(span) {
-      @pairs(label, stint.partner, max(stint.span.first, span.first))
-    }
-  }
-
-  prove every stint in nearby {
-    if stint.span.overlaps(span) { release.ends(label, stint.span) }
-  }
-
-  prove every any_label: Label, any_owner: Owner, tick: Int {
-    if is_timely and @blocks(request, any_label, any_owner, tick) {
-      any stint in nearby {
-        stint.span.has(tick) and stint.partner != owner and not release.ends(label, stint.span)
-      }
-    }
-  }
-
-  // Only the nearest stint on each side matters. If it's this owner's own, any other owner is
-  // already a whole rest period beyond it.
-  prove every stint in nearby {
-    @pairs(label, stint.partner, stint.span.first) and @pairs(label, stint.partner, stint.span.last)
-  }
-
-  // That's because stints of different owners are always that far apart.
-  prove every j in 0..nearby.size {
-    every i in 0..j {
-      nearby[i].partner == nearby[j].partner
-        or nearby[j].span.first - nearby[i].span.last > @rest_ticks
-    }
-  }
-
-  earlier = nearby[..nearby.partition_point(stint => stint.span.last < span.first)].last()
-  later = nearby[nearby.partition_point(stint => stint.span.first <= span.last)..].first()
-  prove every stint in nearby {
-    if stint.span.last < span.first {
-      earlier is some(nearest)
-        and nearest.partner == stint.partner
-        and stint.span.last <= nearest.span.last < span.first
-    }
-  }
-
-  prove every stint in nearby {
-    if span.last < stint.span.first {
-      later is some(nearest)
-        and nearest.partner == stint.partner
-        and span.last < nearest.span.first <= stint.span.first
-    }
-  }
-
-  if earlier is some(stint) and stint.partner != owner and not release.ends(label, stint.span) {
-    fail :too_soon_after(pairing_of(label, stint.partner, stint.span))
-  }
-
-  if later is some(stint) and stint.partner != owner {
-    // A user's claim may need this step if their labels are single bytes.
-    prove every any_label: Label, any_owner: Owner, tick: Int {
-      if is_timely and @blocks(request, any_label, any_owner, tick) { stint.span.first <= tick }
-    }
-
-    fail :too_close_before(pairing_of(label, stint.partner, stint.span))
-  }
-}
-
-// Every change to who has a label, and every new retirement, goes through these three. A user's
-// release may have to prove the map's rules for their types, so each keeps the rules by itself, and
-// does nothing if it would break one. A `proved require` would bring its callers into that proof.
-// Those check first, and their claims show that nothing they ask for is left undone.
-
-fn TenureMap.record(edit self, label: Label, owner: Owner, span: Span) {
-  claim if (old self).has_room(Request { label, owner, first: span.first, last: span.last }) {
-    every any_label: Label, any_owner: Owner, tick: Int {
-      @pairs(any_label, any_owner, tick)
-        == ((old self).pairs(any_label, any_owner, tick)
-          or any_label == label and any_owner == owner and span.has(tick))
-    }
-  }
-
-  if @is_retired(label, span.last) or not @owners.is_vacant(owner, span) { return }
-  if @labels.add(label, owner, span, @rest_ticks) { _ = @owners.add(owner, label, span, rest: 0) }
-}
-
-fn TenureMap.erase(edit self, label: Label, owner: Owner, span: Span) {
-  claim if (old self).labels.has_tail(label, owner, span) {
-    every any_label: Label, any_owner: Owner, tick: Int {
-      @pairs(any_label, any_owner, tick)
-        == ((old self).pairs(any_label, any_owner, tick)
-          and not (any_label == label and any_owner == owner and span.has(tick)))
-    }
-  }
-
-  if @labels.remove_tail(label, owner, span) { _ = @owners.remove_tail(owner, label, span) }
-}
-
-fn TenureMap.record_retirement(edit self, label: Label, at: Time) {
-  if @labels.is_vacant(label, Span { first: at.tick(), last: Int.max_value() }) {
-    @retired[label] = at
-  }
 }
