@@ -41,55 +41,60 @@ fn TenureMap.rested_from(self, tick: Int) -> Time fails Refusal<Label, Owner, Ti
   time_with_tick<Time>(rested) else fail :out_of_time
 }
 
-// The labels that a change is about to release, and when.
-data Release<Label> { labels: List<Label>, tick: Int }
+// The stored pairings that a change will end before it makes a new one.
+type Ending<Label> =
+  // `pair` only adds.
+  | nothing
+  // A handover or a swap releases these labels at this tick, and they then rest.
+  | released(List<Label>, Int)
+  // A correction withdraws the whole of this label's pairing that starts at this tick. It's as if
+  // that had never been entered, so the label doesn't rest from it.
+  | withdrawn(Label, Int)
 
-fn Release.ends<Label: Equal>(self, label: Label, span: Span) -> Bool {
-  span.has(@tick) and @labels.has(label)
+// Whether a label's stint with this span is one of them.
+fn Ending.ends<Label: Equal>(self, label: Label, span: Span) -> Bool {
+  match self {
+    :nothing => false
+    :released(labels, tick) => span.has(tick) and labels.has(label)
+    :withdrawn(mistaken, first) => span.has(first) and label == mistaken
+  }
 }
 
 // Fails if a retirement or a stored pairing is in the way of a new one. It overlooks those that the
 // same change is about to end, so that all of its checks can come before any edit.
-fn TenureMap.check_room(self, label: Label, owner: Owner, span: Span, release: Release<Label>)
+fn TenureMap.check_room(self, label: Label, owner: Owner, span: Span, ending: Ending<Label>)
     fails Refusal<Label, Owner, Time> {
-  // The answer is only right if a pairing that's being ended has time to rest, or none of it is
-  // left.
-  spec is_timely = release.labels.is_empty()
-    or release.tick + @rest_ticks <= span.first
-    or release.tick == span.first and every holder: Owner {
-      not (@pairs(label, holder, span.first - 1) and @pairs(label, holder, span.first))
-    }
+  spec can_overlook = @can_overlook(ending, label, span)
+  spec request = ending.request(label, owner, span)
 
-  spec request = release.request(label, owner, span)
-
-  claim if is_timely and fails refusal {
+  claim if can_overlook and fails refusal {
     @is_cause(refusal, label, owner, span.first, span.last)
-      and not blames(refusal, release.labels, release.tick)
+      and not blames(refusal, request.released, request.at)
   }
 
-  claim if is_timely and fails refusal { @names_first(refusal, request) }
-  claim if is_timely and succeeds { @has_room(request) }
+  claim if can_overlook and fails refusal { @names_first(refusal, request) }
+  claim if can_overlook and succeeds { @has_room(request) }
 
   if @retired_at(label) is some(at) and at.tick() <= span.last { fail :retired(label, at) }
 
   same_label = @labels.during(label, span)
-  if same_label.first_where(stint => not release.ends(label, stint.span)) is some(stint) {
+  if same_label.first_where(stint => not ending.ends(label, stint.span)) is some(stint) {
     fail :label_taken(pairing_of(label, stint.partner, stint.span))
   }
 
   prove every any_owner: Owner, tick: Int {
-    if is_timely and span.has(tick) { not @blocks(request, label, any_owner, tick) }
+    if can_overlook and span.has(tick) { not @blocks(request, label, any_owner, tick) }
   }
 
   same_owner = @owners.during(owner, span)
-  if same_owner.first_where(stint => not release.ends(stint.partner, stint.span)) is some(stint) {
+  if same_owner.first_where(stint => not ending.ends(stint.partner, stint.span)) is some(stint) {
     // A user's claim may need this step if their labels are single bytes.
     prove every any_label: Label, tick: Int {
-      if is_timely
+      if can_overlook
           and span.has(tick)
           and @owners.has(owner, any_label, tick)
           and tick < stint.span.first {
-        release.labels.has(any_label) and @keeps(any_label, owner, release.tick, tick)
+        request.released.has(any_label) and @keeps(any_label, owner, request.at, tick)
       }
     }
 
@@ -106,13 +111,13 @@ fn TenureMap.check_room(self, label: Label, owner: Owner, span: Span, release: R
   }
 
   prove every stint in nearby {
-    if stint.span.overlaps(span) { release.ends(label, stint.span) }
+    if stint.span.overlaps(span) { ending.ends(label, stint.span) }
   }
 
   prove every any_label: Label, any_owner: Owner, tick: Int {
-    if is_timely and @blocks(request, any_label, any_owner, tick) {
+    if can_overlook and @blocks(request, any_label, any_owner, tick) {
       any stint in nearby {
-        stint.span.has(tick) and stint.partner != owner and not release.ends(label, stint.span)
+        stint.span.has(tick) and stint.partner != owner and not ending.ends(label, stint.span)
       }
     }
   }
@@ -149,14 +154,14 @@ fn TenureMap.check_room(self, label: Label, owner: Owner, span: Span, release: R
     }
   }
 
-  if earlier is some(stint) and stint.partner != owner and not release.ends(label, stint.span) {
+  if earlier is some(stint) and stint.partner != owner and not ending.ends(label, stint.span) {
     fail :too_soon_after(pairing_of(label, stint.partner, stint.span))
   }
 
   if later is some(stint) and stint.partner != owner {
     // A user's claim may need this step if their labels are single bytes.
     prove every any_label: Label, any_owner: Owner, tick: Int {
-      if is_timely and @blocks(request, any_label, any_owner, tick) { stint.span.first <= tick }
+      if can_overlook and @blocks(request, any_label, any_owner, tick) { stint.span.first <= tick }
     }
 
     fail :too_close_before(pairing_of(label, stint.partner, stint.span))

@@ -249,7 +249,7 @@ pub fn TenureMap.pair(edit self, label: Label, owner: Owner, start: Time, end: T
     causes_leave_no_room(self, refusal, label, owner, span)
   }
 
-  @check_room(label, owner, span, Release { labels: [], tick: span.first })
+  @check_room(label, owner, span, ending: :nothing)
   @record(label, owner, span)
 }
 
@@ -311,7 +311,7 @@ pub fn TenureMap.hand_over(edit self, label: Label, to: Owner, at: Time, end: Ti
   if tail.partner == to { fail :same_owner(to) }
   start = @rested_from(at.tick())
   span = span_until(start.tick(), end) else fail :empty_period
-  @check_room(label, to, span, Release { labels: [label], tick: at.tick() })
+  @check_room(label, to, span, ending: :released([label], at.tick()))
 
   @erase(label, tail.partner, tail.span)
   prove @accepts(label, to, span.first, span.last)
@@ -369,9 +369,9 @@ pub fn TenureMap.swap(edit self, one: Label, other: Label, at: Time) -> Time
   // The new pairings share no label or owner, so neither can be in the other's way.
   prove @pairs(one, tail.partner, at.tick()) and @pairs(other, other_tail.partner, at.tick())
   prove tail.partner != other_tail.partner
-  release = Release { labels: [one, other], tick: at.tick() }
-  @check_room(other, tail.partner, span, release)
-  @check_room(one, other_tail.partner, other_span, release)
+  ending: Ending<Label> = :released([one, other], at.tick())
+  @check_room(other, tail.partner, span, ending)
+  @check_room(one, other_tail.partner, other_span, ending)
 
   @erase(one, tail.partner, tail.span)
   prove @labels.has_tail(other, other_tail.partner, other_tail.span)
@@ -410,11 +410,11 @@ pub fn TenureMap.correct(edit self, label: Label, at: Time, to: Owner) -> Owner
 
   // Without this step, showing that none of the pairing will be left takes a long search.
   prove @pairs(label, mistake.partner, mistake.span.first)
-  release = Release { labels: [label], tick: mistake.span.first }
-  @check_room(label, to, mistake.span, release)
+  ending: Ending<Label> = :withdrawn(label, mistake.span.first)
+  @check_room(label, to, mistake.span, ending)
 
   // A user's claim about a correction needs these steps if their labels are single bytes.
-  prove @has_room(release.request(label, to, mistake.span))
+  prove @has_room(ending.request(label, to, mistake.span))
   prove @labels.has_tail(label, mistake.partner, mistake.span)
   @erase(label, mistake.partner, mistake.span)
   prove @accepts(label, to, mistake.span.first, mistake.span.last)

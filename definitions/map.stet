@@ -30,13 +30,32 @@ pub spec data Request<Label, Owner> {
   at: Int = 0,
 }
 
-spec fn Release.request<Label, Owner>(
+// Returns the request for a new pairing, by a change that also ends some.
+spec fn Ending.request<Label, Owner>(
   self,
   label: Label,
   owner: Owner,
   span: Span,
 ) -> Request<Label, Owner> {
-  Request { label, owner, first: span.first, last: span.last, released: @labels, at: @tick }
+  plain = Request { label, owner, first: span.first, last: span.last }
+  match self {
+    :nothing => plain
+    :released(labels, at) => Request { ..plain, released: labels, at }
+    :withdrawn(mistaken, first) => Request { ..plain, released: [mistaken], at: first }
+  }
+}
+
+// Whether the pairings that a change ends will be out of the way of a label's new span.
+spec fn TenureMap.can_overlook(self, ending: Ending<Label>, label: Label, span: Span) -> Bool {
+  match ending {
+    :nothing => true
+    // They have time to rest.
+    :released(_, at) => at + @rest_ticks <= span.first
+    // None of it is left.
+    :withdrawn(_, first) => first == span.first and every holder: Owner {
+      not (@pairs(label, holder, first - 1) and @pairs(label, holder, first))
+    }
+  }
 }
 
 // Whether the map has a pairing at a tick that rules out a request, and isn't released by it.
