@@ -77,93 +77,108 @@ fn TenureMap.check_room(self, label: Label, owner: Owner, span: Span, ending: En
 
   if @retired_at(label) is some(at) and at.tick() <= span.last { fail :retired(label, at) }
 
-  same_label = @labels.during(label, span)
-  if same_label.first_where(stint => not ending.ends(label, stint.span)) is some(stint) {
+  if @label_overlap(label, span, ending) is some(stint) {
     fail :label_taken(pairing_of(label, stint.partner, stint.span))
   }
 
-  prove every any_owner: Owner, tick: Int {
-    if can_overlook and span.has(tick) { not @blocks(request, label, any_owner, tick) }
-  }
-
-  same_owner = @owners.during(owner, span)
-  if same_owner.first_where(stint => not ending.ends(stint.partner, stint.span)) is some(stint) {
-    // A user's claim may need this step if their labels are single bytes.
-    prove every any_label: Label, tick: Int {
-      if can_overlook
-          and span.has(tick)
-          and @owners.has(owner, any_label, tick)
-          and tick < stint.span.first {
-        request.released.has(any_label) and @keeps(any_label, owner, request.at, tick)
-      }
-    }
-
+  if @owner_overlap(owner, span, ending) is some(stint) {
     fail :owner_taken(pairing_of(stint.partner, owner, stint.span))
   }
 
-  nearby = @labels.during(label, span.widened(@rest_ticks))
-
-  // Any overlap that's left is being released, so only another owner's nearby stint can block.
-  prove every stint in nearby {
-    if stint.span.overlaps(span) {
-      @pairs(label, stint.partner, max(stint.span.first, span.first))
-    }
-  }
-
-  prove every stint in nearby {
-    if stint.span.overlaps(span) { ending.ends(label, stint.span) }
-  }
-
-  prove every any_label: Label, any_owner: Owner, tick: Int {
-    if can_overlook and @blocks(request, any_label, any_owner, tick) {
-      any stint in nearby {
-        stint.span.has(tick) and stint.partner != owner and not ending.ends(label, stint.span)
-      }
-    }
-  }
-
-  // Only the nearest stint on each side matters. If it's this owner's own, any other owner is
-  // already a whole rest period beyond it.
-  prove every stint in nearby {
-    @pairs(label, stint.partner, stint.span.first) and @pairs(label, stint.partner, stint.span.last)
-  }
-
-  // That's because stints of different owners are always that far apart.
-  prove every j in 0..nearby.size {
-    every i in 0..j {
-      nearby[i].partner == nearby[j].partner
-        or nearby[j].span.first - nearby[i].span.last > @rest_ticks
-    }
-  }
-
-  earlier = nearby[..nearby.partition_point(stint => stint.span.last < span.first)].last()
-  later = nearby[nearby.partition_point(stint => stint.span.first <= span.last)..].first()
-  prove every stint in nearby {
-    if stint.span.last < span.first {
-      earlier is some(nearest)
-        and nearest.partner == stint.partner
-        and stint.span.last <= nearest.span.last < span.first
-    }
-  }
-
-  prove every stint in nearby {
-    if span.last < stint.span.first {
-      later is some(nearest)
-        and nearest.partner == stint.partner
-        and span.last < nearest.span.first <= stint.span.first
-    }
-  }
-
-  if earlier is some(stint) and stint.partner != owner and not ending.ends(label, stint.span) {
+  (earlier, later) = @neighbors(label, span, ending)
+  if earlier is some(stint) and stint.partner != owner {
     fail :too_soon_after(pairing_of(label, stint.partner, stint.span))
   }
 
   if later is some(stint) and stint.partner != owner {
-    // A user's claim may need this step if their labels are single bytes.
-    prove every any_label: Label, any_owner: Owner, tick: Int {
-      if can_overlook and @blocks(request, any_label, any_owner, tick) { stint.span.first <= tick }
-    }
-
     fail :too_close_before(pairing_of(label, stint.partner, stint.span))
   }
+}
+
+// Returns a label's earliest stint that overlaps a span, and isn't about to end.
+fn TenureMap.label_overlap(
+  self,
+  label: Label,
+  span: Span,
+  ending: Ending<Label>,
+) -> read Stint<Owner>? {
+  claim if result is some(stint) {
+    @labels.has_stint(label, stint)
+      and stint.span.overlaps(span)
+      and not ending.ends(label, stint.span)
+  }
+
+  claim every owner: Owner, tick: Int {
+    if ending.at() <= span.first and span.has(tick) and @outlasts(ending, label, owner, tick) {
+      result is some(stint) and stint.span.first <= tick
+    }
+  }
+
+  @labels.during(label, span).first_where(stint => not ending.ends(label, stint.span))
+}
+
+// The same, for an owner.
+fn TenureMap.owner_overlap(
+  self,
+  owner: Owner,
+  span: Span,
+  ending: Ending<Label>,
+) -> read Stint<Label>? {
+  claim if result is some(stint) {
+    @owners.has_stint(owner, stint)
+      and stint.span.overlaps(span)
+      and not ending.ends(stint.partner, stint.span)
+  }
+
+  claim every label: Label, tick: Int {
+    if ending.at() <= span.first and span.has(tick) and @outlasts(ending, label, owner, tick) {
+      result is some(stint) and stint.span.first <= tick
+    }
+  }
+
+  @owners.during(owner, span).first_where(stint => not ending.ends(stint.partner, stint.span))
+}
+
+// Returns a label's nearest stints before and after a span, if they're within a rest period of it.
+// No others matter, since any other owner is a whole rest period beyond these.
+fn TenureMap.neighbors(
+  self,
+  label: Label,
+  span: Span,
+  ending: Ending<Label>,
+) -> (read Stint<Owner>?, read Stint<Owner>?) {
+  claim if result.0 is some(earlier) {
+    @labels.has_stint(label, earlier)
+      and span.first - @rest_ticks <= earlier.span.last < span.first
+      and not ending.ends(label, earlier.span)
+  }
+
+  claim if result.1 is some(later) {
+    @labels.has_stint(label, later) and span.last < later.span.first <= span.last + @rest_ticks
+  }
+
+  // Whoever has the label within a rest period is that side's neighbor, or has it into the span.
+  claim every owner: Owner, tick: Int {
+    if @can_overlook(ending, label, span)
+        and @outlasts(ending, label, owner, tick)
+        and span.first - @rest_ticks <= tick < span.first {
+      result.0 is some(earlier) and earlier.partner == owner and tick <= earlier.span.last
+        or @outlasts(ending, label, owner, span.first)
+    }
+  }
+
+  claim every owner: Owner, tick: Int {
+    if ending.at() <= span.first
+        and @outlasts(ending, label, owner, tick)
+        and span.last < tick <= span.last + @rest_ticks {
+      result.1 is some(later) and later.partner == owner and later.span.first <= tick
+        or @outlasts(ending, label, owner, span.last)
+    }
+  }
+
+  nearby = @labels.during(label, span.widened(@rest_ticks))
+  proof stints_stay_apart(self, label, nearby)
+  before = nearby[..nearby.partition_point(stint => stint.span.last < span.first)]
+  after = nearby[nearby.partition_point(stint => stint.span.first <= span.last)..]
+  (before.last_where(stint => not ending.ends(label, stint.span)), after.first())
 }

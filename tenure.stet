@@ -15,7 +15,7 @@ must only panic explicitly
 
 part stock, checks, edits, definitions/map, definitions/stock, proofs/tenure
 
-import ./history { Stint }
+import ./history { Stint, is_in_order }
 import ./pairing {
   blames, is_between, is_joined_and_in_order, last_tick, overlaps, pairing_of, span_through,
   span_until,

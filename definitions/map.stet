@@ -30,6 +30,22 @@ pub spec data Request<Label, Owner> {
   at: Int = 0,
 }
 
+// The labels whose pairings a change ends, and the tick that it ends them at.
+spec fn Ending.labels<Label>(self) -> List<Label> {
+  match self {
+    :nothing => []
+    :released(labels, _) => labels
+    :withdrawn(mistaken, _) => [mistaken]
+  }
+}
+
+spec fn Ending.at<Label>(self) -> Int {
+  match self {
+    :nothing => Int.min_value()
+    :released(_, at) | :withdrawn(_, at) => at
+  }
+}
+
 // Returns the request for a new pairing, by a change that also ends some.
 spec fn Ending.request<Label, Owner>(
   self,
@@ -37,12 +53,19 @@ spec fn Ending.request<Label, Owner>(
   owner: Owner,
   span: Span,
 ) -> Request<Label, Owner> {
-  plain = Request { label, owner, first: span.first, last: span.last }
-  match self {
-    :nothing => plain
-    :released(labels, at) => Request { ..plain, released: labels, at }
-    :withdrawn(mistaken, first) => Request { ..plain, released: [mistaken], at: first }
-  }
+  Request { label, owner, first: span.first, last: span.last, released: @labels(), at: @at() }
+}
+
+// Whether an owner has a label at a tick, and still will once a change has ended its pairings.
+spec fn TenureMap.outlasts(
+  self,
+  ending: Ending<Label>,
+  label: Label,
+  owner: Owner,
+  tick: Int,
+) -> Bool {
+  @pairs(label, owner, tick)
+    and not (ending.labels().has(label) and @keeps(label, owner, ending.at(), tick))
 }
 
 // Whether the pairings that a change ends will be out of the way of a label's new span.

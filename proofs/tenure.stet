@@ -63,3 +63,23 @@ proof fn owners_stay_apart<Label: Key + Copy + Owned, Owner: Key + Copy + Owned,
     }
   }
 }
+
+// The same, for a run of the label's stints.
+proof fn stints_stay_apart<Label: Key + Copy + Owned, Owner: Key + Copy + Owned, Time: Timeline>(
+  map: TenureMap<Label, Owner, Time>,
+  label: Label,
+  stints: [Stint<Owner>],
+) {
+  require is_in_order(stints), every stint in stints { map.labels.has_stint(label, stint) }
+  claim every j in 0..stints.size {
+    every i in 0..j {
+      stints[i].partner == stints[j].partner
+        or stints[j].span.first - stints[i].span.last > map.rest_ticks
+    }
+  } by {
+    (earlier, later) = (stints[i], stints[j])
+    owners_stay_apart(
+      map, label, earlier.partner, earlier.span.last, later.partner, later.span.first,
+    )
+  }
+}
