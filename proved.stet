@@ -80,9 +80,7 @@ pub fn restored<Label: Key + Copy + Owned, Owner: Key + Copy + Owned, Time: Time
     result.retired_at(label)?.tick() == map.retired_at(label)?.tick()
   }
 
-  claim succeeds and every label: Label, owner: Owner, tick: Int {
-    result.pairs(label, owner, tick) == map.pairs(label, owner, tick)
-  }
+  claim succeeds and result.has_same_pairings(map)
 
   var loaded = TenureMap<Label, Owner, Time>.new(map.rest)
   stock = map.stock()
@@ -114,9 +112,7 @@ pub fn reloaded<Label: Key + Copy + Owned, Owner: Key + Copy + Owned, Time: Time
   rest: Time.Length,
 ) -> TenureMap<Label, Owner, Time> fails Refusal<Label, Owner, Time> {
   require Time.ticks_in(rest) == map.rest_ticks
-  claim succeeds and every label: Label, owner: Owner, tick: Int {
-    result.pairs(label, owner, tick) == map.pairs(label, owner, tick)
-  }
+  claim succeeds and result.has_same_pairings(map)
 
   var loaded = TenureMap<Label, Owner, Time>.new(rest)
   load_pairings(edit loaded, map.pairings(), map)
@@ -145,10 +141,7 @@ fn load_pairings<Label: Key + Copy + Owned, Owner: Key + Copy + Owned, Time: Tim
     }
   }
 
-  claim succeeds and every label: Label, owner: Owner, tick: Int {
-    loaded.pairs(label, owner, tick) == map.pairs(label, owner, tick)
-  }
-
+  claim succeeds and loaded.has_same_pairings(map)
   claim differs_only_in_pairings(loaded, old loaded)
 
   spec before = loaded

@@ -7,9 +7,7 @@ pub fn TenureMap.add_to_stock(edit self, label: Label) {
   spec before = (old self).stock()
 
   claim @stock() == if before.has(label) { before } else { before + [label] }
-  claim every any_label: Label, owner: Owner, tick: Int {
-    @pairs(any_label, owner, tick) == (old self).pairs(any_label, owner, tick)
-  }
+  claim @has_same_pairings(old self)
 
   @stocked.add(label)
 }

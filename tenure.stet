@@ -258,13 +258,7 @@ pub fn TenureMap.pair(edit self, label: Label, owner: Owner, start: Time, end: T
 pub fn TenureMap.release(edit self, label: Label, at: Time) fails Refusal<Label, Owner, Time> {
   claim fails == ((old self).owner_at(label, at) is none)
   claim if fails refusal { refusal == :not_held(label) and identical(self, old self) }
-  claim if succeeds {
-    every any_label: Label, any_owner: Owner, tick: Int {
-      spec is_given_up = any_label == label and (old self).keeps(label, any_owner, at.tick(), tick)
-      @pairs(any_label, any_owner, tick)
-        == ((old self).pairs(any_label, any_owner, tick) and not is_given_up)
-    }
-  }
+  claim if succeeds { @has_released(old self, label, at) }
 
   tail = @tail_from(label, at.tick())
   @erase(label, tail.partner, tail.span)
@@ -300,10 +294,9 @@ pub fn TenureMap.hand_over(edit self, label: Label, to: Owner, at: Time, end: Ti
 
   claim if succeeds {
     every any_label: Label, any_owner: Owner, tick: Int {
-      spec is_given_up = any_label == label and (old self).keeps(label, any_owner, at.tick(), tick)
       spec is_received = any_label == label and any_owner == to and rested <= tick <= last_tick(end)
       @pairs(any_label, any_owner, tick)
-        == ((old self).pairs(any_label, any_owner, tick) and not is_given_up or is_received)
+        == ((old self).pairs_after_release(label, at, any_label, any_owner, tick) or is_received)
     }
   }
 
@@ -436,13 +429,7 @@ pub fn TenureMap.retire(edit self, label: Label, at: Time) fails Refusal<Label, 
   }
 
   claim if succeeds { @has_retired(old self, label, at) }
-  claim if succeeds {
-    every any_label: Label, any_owner: Owner, tick: Int {
-      spec is_given_up = any_label == label and (old self).keeps(label, any_owner, at.tick(), tick)
-      @pairs(any_label, any_owner, tick)
-        == ((old self).pairs(any_label, any_owner, tick) and not is_given_up)
-    }
-  }
+  claim if succeeds { @has_released(old self, label, at) }
 
   @check_retiring(label, at.tick())
   if @labels.tail_from(label, at.tick()) is some(tail) { @erase(label, tail.partner, tail.span) }
@@ -456,9 +443,7 @@ pub fn TenureMap.reinstate(edit self, label: Label) {
     other == label or identical(@retired_at(other), (old self).retired_at(other))
   }
 
-  claim every any_label: Label, owner: Owner, tick: Int {
-    @pairs(any_label, owner, tick) == (old self).pairs(any_label, owner, tick)
-  }
+  claim @has_same_pairings(old self)
 
   @retired.swap_remove(label)
 }

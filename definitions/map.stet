@@ -20,6 +20,38 @@ pub spec fn TenureMap.is_in_use(self, label: Label, tick: Int) -> Bool {
   any owner: Owner { @pairs(label, owner, tick) }
 }
 
+// Whether the map has just the pairings that another has.
+pub spec fn TenureMap.has_same_pairings(self, other: TenureMap<Label, Owner, Time>) -> Bool {
+  every label: Label, owner: Owner, tick: Int {
+    @pairs(label, owner, tick) == other.pairs(label, owner, tick)
+  }
+}
+
+// The same as `pairs`, as it would be if one label were released at a time.
+pub spec fn TenureMap.pairs_after_release(
+  self,
+  released: Label,
+  at: Time,
+  label: Label,
+  owner: Owner,
+  tick: Int,
+) -> Bool {
+  is_given_up = label == released and @keeps(released, owner, at.tick(), tick)
+  @pairs(label, owner, tick) and not is_given_up
+}
+
+// Whether the map has the pairings that it had before, but for a label's release at a time.
+pub spec fn TenureMap.has_released(
+  self,
+  before: TenureMap<Label, Owner, Time>,
+  released: Label,
+  at: Time,
+) -> Bool {
+  every label: Label, owner: Owner, tick: Int {
+    @pairs(label, owner, tick) == before.pairs_after_release(released, at, label, owner, tick)
+  }
+}
+
 // A new pairing for the ticks first..=last, and any labels that the same change releases at a tick.
 pub spec data Request<Label, Owner> {
   label: Label,
