@@ -19,8 +19,8 @@ fn TenureMap.is_retired(self, label: Label, tick: Int) -> Bool {
   @retired_at(label) is some(at) and at.tick() <= tick
 }
 
-// Returns what a label's owner would give up by releasing it at a tick.
-fn TenureMap.tail_from(self, label: Label, first: Int) -> Stint<Owner>
+// Fails if nobody has a label at a tick. Returns what its owner would give up by releasing it then.
+fn TenureMap.check_held(self, label: Label, first: Int) -> Stint<Owner>
     fails Refusal<Label, Owner, Time> {
   claim if succeeds {
     every owner: Owner, tick: Int {

@@ -126,18 +126,6 @@ internal fn History.add(edit self, partner: Partner, span: Span, rest: Int) -> B
   true
 }
 
-// Returns what's left of the stint that covers a tick, from that tick on.
-internal fn History.tail_from(self, first: Int) -> Stint<Partner>? {
-  claim if result is some(tail) {
-    tail.span.first == first and @has_tail(tail.partner, tail.span)
-  } else {
-    every partner: Partner { not @has(partner, first) }
-  }
-
-  stint = try @during(Span { first, last: first }).first()
-  Stint { partner: stint.partner, span: try stint.span.with_first(first) }
-}
-
 // Removes the end of a stint, which may be all of it. Returns false, and changes nothing, if the
 // span isn't the end of one of this partner's.
 internal fn History.remove_tail(edit self, partner: Partner, span: Span) -> Bool {

@@ -154,6 +154,7 @@ internal fn Side.add(edit self, name: Name, partner: Partner, span: Span, rest: 
   @histories.get_or_insert(name, History.new()).add(partner, span, rest)
 }
 
+// Returns a tail: what's left of the stint that covers a tick, from that tick on.
 internal fn Side.tail_from(self, name: Name, first: Int) -> Stint<Partner>? {
   claim if result is some(tail) {
     tail.span.first == first and @has_tail(name, tail.partner, tail.span)
@@ -161,7 +162,8 @@ internal fn Side.tail_from(self, name: Name, first: Int) -> Stint<Partner>? {
     every partner: Partner { not @has(name, partner, first) }
   }
 
-  (try @histories.get(name)).tail_from(first)
+  stint = try @stint_at(name, first)
+  Stint { partner: stint.partner, span: try stint.span.with_first(first) }
 }
 
 // The same as `History.remove_tail`, for one name.

@@ -111,7 +111,7 @@ pub fn TenureMap.replace(edit self, label: Label, at: Time) -> Label
     }
   }
 
-  tail = @tail_from(label, at.tick())
+  tail = @check_held(label, at.tick())
   @check_retiring(label, at.tick())
 
   // The choice can come before any edit. The lost label is still held, so it can't be chosen, and

@@ -260,7 +260,7 @@ pub fn TenureMap.release(edit self, label: Label, at: Time) fails Refusal<Label,
   claim if fails refusal { refusal == :not_held(label) and identical(self, old self) }
   claim if succeeds { @has_released(old self, label, at) }
 
-  tail = @tail_from(label, at.tick())
+  tail = @check_held(label, at.tick())
   @erase(label, tail.partner, tail.span)
 }
 
@@ -300,7 +300,7 @@ pub fn TenureMap.hand_over(edit self, label: Label, to: Owner, at: Time, end: Ti
     }
   }
 
-  tail = @tail_from(label, at.tick())
+  tail = @check_held(label, at.tick())
   if tail.partner == to { fail :same_owner(to) }
   start = @rested_from(at.tick())
   span = span_until(start.tick(), end) else fail :empty_period
@@ -352,8 +352,8 @@ pub fn TenureMap.swap(edit self, one: Label, other: Label, at: Time) -> Time
     }
   }
 
-  tail = @tail_from(one, at.tick())
-  other_tail = @tail_from(other, at.tick())
+  tail = @check_held(one, at.tick())
+  other_tail = @check_held(other, at.tick())
   if one == other { fail :same_owner(tail.partner) }
   start = @rested_from(at.tick())
   span = tail.span.with_first(start.tick()) else fail :empty_period

@@ -20,6 +20,13 @@ pub spec fn TenureMap.is_in_use(self, label: Label, tick: Int) -> Bool {
   any owner: Owner { @pairs(label, owner, tick) }
 }
 
+// Who has a label at a time, and the last tick that they keep it for. This is the code's tail, in
+// types that a user's claim can name.
+pub spec fn TenureMap.remainder(self, label: Label, at: Time) -> (Owner, Int)? {
+  tail = try @labels.tail_from(label, at.tick())
+  (tail.partner, tail.span.last)
+}
+
 // Whether the map has just the pairings that another has.
 pub spec fn TenureMap.has_same_pairings(self, other: TenureMap<Label, Owner, Time>) -> Bool {
   every label: Label, owner: Owner, tick: Int {
@@ -204,9 +211,8 @@ pub spec fn TenureMap.stops_swap(
   wanted: Label,
   at: Time,
 ) -> Bool {
-  tail = @labels.tail_from(given, at.tick()) else return refusal == :not_held(given)
-  @stops_handover(refusal, wanted, tail.partner, at, tail.span.last)
-    and not blames(refusal, [given], at.tick())
+  (owner, last) = @remainder(given, at) else return refusal == :not_held(given)
+  @stops_handover(refusal, wanted, owner, at, last) and not blames(refusal, [given], at.tick())
 }
 
 // Whether a refusal is the first true reason not to put a label's pairing under another owner. That
@@ -315,23 +321,17 @@ pub spec fn TenureMap.names_first_of_swap(
   other: Label,
   at: Time,
 ) -> Bool {
-  tail = @labels.tail_from(one, at.tick()) else return refusal is :not_held(_)
-  other_tail = @labels.tail_from(other, at.tick()) else return refusal is :not_held(_)
+  (owner, last) = @remainder(one, at) else return refusal is :not_held(_)
+  (other_owner, other_last) = @remainder(other, at) else return refusal is :not_held(_)
   request = Request {
     label: other,
-    owner: tail.partner,
+    owner,
     first: at.tick() + @rest_ticks,
-    last: tail.span.last,
+    last,
     released: [one, other],
     at: at.tick(),
   }
 
-  other_request = Request {
-    ..request,
-    label: one,
-    owner: other_tail.partner,
-    last: other_tail.span.last,
-  }
-
+  other_request = Request { ..request, label: one, owner: other_owner, last: other_last }
   @names_first(refusal, request) or @has_room(request) and @names_first(refusal, other_request)
 }

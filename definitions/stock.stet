@@ -101,12 +101,6 @@ spec fn TenureMap.opens_at(self, start: Int, owner: Owner, first: Int, last: Int
     }
 }
 
-// Who has a label at a time, and the last tick that they keep it for.
-pub spec fn TenureMap.remainder(self, label: Label, at: Time) -> (Owner, Int)? {
-  tail = try @labels.tail_from(label, at.tick())
-  (tail.partner, tail.span.last)
-}
-
 // Whether a refusal is the first true reason not to replace a label.
 pub spec fn TenureMap.stops_replacing(
   self,
