@@ -233,9 +233,15 @@ fn TenureMap.free_from(self, label: Label, owner: Owner, last: Int) -> Int? {
   if busy_through < last { busy_through + 1 } else { none }
 }
 
-// Returns what a label that's free at a tick is sorted by. A tick's negative may not fit an Int.
+// The free labels are in three groups, by who last had each. The lowest is issued first.
+const own_group = 1
+const unused_group = 2
+const others_group = 3
+
+// Returns what a label that's free at a tick is sorted by: its group, and then its place in that.
+// A tick's negative may not fit an Int.
 fn TenureMap.rank(self, label: Label, owner: Owner, tick: Int) -> (Int, i128) {
-  previous = @labels.last_started_by(label, tick) else return (2, 0)
+  previous = @labels.last_started_by(label, tick) else return (unused_group, 0)
   last = i128(previous.span.last)
-  if previous.partner == owner { (1, -last) } else { (3, last) }
+  if previous.partner == owner { (own_group, -last) } else { (others_group, last) }
 }
