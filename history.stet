@@ -62,8 +62,7 @@ fn History.locate(self, span: Span) -> (Int, Int) {
 }
 
 // Fills a span, and joins it to any stint of the same partner that it touches. Returns false, and
-// changes nothing, if the span isn't vacant or a neighbor of another partner is within a rest of
-// it.
+// changes nothing, if there's no room for it.
 internal fn History.add(edit self, partner: Partner, span: Span, rest: Int) -> Bool {
   claim every other: Partner, tick: Int {
     @has(other, tick)
@@ -89,41 +88,53 @@ internal fn History.add(edit self, partner: Partner, span: Span, rest: Int) -> B
     @has(stint.partner, stint.span.first) and @has(stint.partner, stint.span.last)
   }
 
+  at = @vacancy_for(partner, span, rest) else return false
+  insert_and_join(edit @stints, at, partner, span)
+  true
+}
+
+// Returns the position where a new stint belongs, or none if its span isn't vacant or a neighbor of
+// another partner is within a rest of it.
+fn History.vacancy_for(self, partner: Partner, span: Span, rest: Int) -> Int? {
   (at, to) = @locate(span)
   if at < to {
     prove @has(@stints[at].partner, max(@stints[at].span.first, span.first))
-    return false
+    return none
   }
 
-  if at > 0
-      and @stints[at - 1].partner != partner
-      and not @stints[at - 1].span.rests_before(span, rest) {
-    return false
-  }
+  follows_too_soon = at > 0
+    and @stints[at - 1].partner != partner
+    and not @stints[at - 1].span.rests_before(span, rest)
+  ends_too_late = at < @stints.size
+    and @stints[at].partner != partner
+    and not span.rests_before(@stints[at].span, rest)
+  if follows_too_soon or ends_too_late { none } else { at }
+}
 
-  if at < @stints.size
-      and @stints[at].partner != partner
-      and not span.rests_before(@stints[at].span, rest) {
-    return false
-  }
+// Puts a stint at a position, or makes it part of those of the same partner that it touches there.
+fn insert_and_join<Partner: Equal + Copy + Owned>(
+  edit stints: List<Stint<Partner>>,
+  at: Int,
+  partner: Partner,
+  span: Span,
+) {
+  require 0 <= at <= stints.size
 
   joins_previous =
-    at > 0 and @stints[at - 1].partner == partner and @stints[at - 1].span.runs_into(span)
+    at > 0 and stints[at - 1].partner == partner and stints[at - 1].span.runs_into(span)
   joins_next =
-    at < @stints.size and @stints[at].partner == partner and span.runs_into(@stints[at].span)
+    at < stints.size and stints[at].partner == partner and span.runs_into(stints[at].span)
 
   if joins_previous and joins_next {
-    next = @stints.remove(at)
-    @stints[at - 1].span.last = next.span.last
+    next = stints.remove(at)
+    stints[at - 1].span.last = next.span.last
   } else if joins_previous {
-    @stints[at - 1].span.last = span.last
+    stints[at - 1].span.last = span.last
   } else if joins_next {
-    @stints[at].span.first = span.first
+    stints[at].span.first = span.first
   } else {
-    @stints.insert(at, Stint { partner, span })
+    stints.insert(at, Stint { partner, span })
   }
-
-  true
 }
 
 // Removes the end of a stint, which may be all of it. Returns false, and changes nothing, if the
