@@ -34,6 +34,43 @@ internal spec fn History.has_tail(self, partner: Partner, span: Span) -> Bool {
     and not @has(partner, span.last + 1)
 }
 
+// Whether this has all that it had before, and a partner for a span, and no more.
+internal spec fn History.has_added(
+  self,
+  before: History<Partner>,
+  partner: Partner,
+  span: Span,
+) -> Bool {
+  every other: Partner, tick: Int {
+    @has(other, tick) == (before.has(other, tick) or other == partner and span.has(tick))
+  }
+}
+
+// Whether a span isn't vacant, or is within a rest of a partner other than this one.
+internal spec fn History.has_obstacle(self, partner: Partner, span: Span, rest: Int) -> Bool {
+  any other: Partner, tick: Int {
+    @has(other, tick) and (span.has(tick) or other != partner and span.is_near(tick, rest))
+  }
+}
+
+// Whether a span is vacant, and any other partner within a rest of it is that near this one
+// already.
+internal spec fn History.keeps_partners_apart(
+  self,
+  partner: Partner,
+  span: Span,
+  rest: Int,
+) -> Bool {
+  every other: Partner, tick: Int {
+    if @has(other, tick) {
+      not span.has(tick)
+        and (other == partner
+          or not span.is_near(tick, rest)
+          or any own: Int { @has(partner, own) and tick - rest <= own <= tick + rest })
+    }
+  }
+}
+
 internal fn History.new() -> History<Partner> { History { stints: [] } }
 
 // Returns the stints that overlap a span, oldest first.
@@ -64,24 +101,11 @@ fn History.locate(self, span: Span) -> (Int, Int) {
 // Fills a span, and joins it to any stint of the same partner that it touches. Returns false, and
 // changes nothing, if there's no room for it.
 internal fn History.add(edit self, partner: Partner, span: Span, rest: Int) -> Bool {
-  claim every other: Partner, tick: Int {
-    @has(other, tick)
-      == ((old self).has(other, tick) or result and other == partner and span.has(tick))
-  }
-
-  claim result or any other: Partner, tick: Int {
-    (old self).has(other, tick)
-      and (span.has(tick) or other != partner and span.is_near(tick, rest))
-  }
-
-  // The span was vacant, and any other partner that's near it was already near this one.
-  claim every other: Partner, tick: Int {
-    if result and (old self).has(other, tick) {
-      not span.has(tick)
-        and (other == partner or not span.is_near(tick, rest) or any own: Int {
-          (old self).has(partner, own) and tick - rest <= own <= tick + rest
-        })
-    }
+  claim if result { @has_added(old self, partner, span) } else { identical(self, old self) }
+  claim if result {
+    (old self).keeps_partners_apart(partner, span, rest)
+  } else {
+    (old self).has_obstacle(partner, span, rest)
   }
 
   prove every stint in @stints {

@@ -22,6 +22,27 @@ internal spec fn Side.has_stint(self, name: Name, stint: Stint<Partner>) -> Bool
   @has_tail(name, stint.partner, stint.span) and not @has(name, stint.partner, stint.span.first - 1)
 }
 
+// Whether this has all that it had before, and a name's partner for a span, and no more.
+internal spec fn Side.has_added(
+  self,
+  before: Side<Name, Partner>,
+  name: Name,
+  partner: Partner,
+  span: Span,
+) -> Bool {
+  every other_name: Name, other: Partner, tick: Int {
+    @has(other_name, other, tick)
+      == (before.has(other_name, other, tick)
+        or other_name == name and other == partner and span.has(tick))
+  }
+}
+
+internal spec fn Side.history_of(self, name: Name) -> History<Partner> {
+  claim every partner: Partner, tick: Int { result.has(partner, tick) == @has(name, partner, tick) }
+
+  @histories.get(name) else History.new()
+}
+
 internal fn Side.new() -> Side<Name, Partner> { Side { histories: Map() } }
 
 internal fn Side.names(self) -> List<Name> {
@@ -131,24 +152,13 @@ internal fn Side.partners_during(self, name: Name, span: Span) -> List<Partner> 
 
 // The same as `History.add`, for one name.
 internal fn Side.add(edit self, name: Name, partner: Partner, span: Span, rest: Int) -> Bool {
-  claim every other_name: Name, other: Partner, tick: Int {
-    @has(other_name, other, tick)
-      == ((old self).has(other_name, other, tick)
-        or result and other_name == name and other == partner and span.has(tick))
-  }
+  spec before = (old self).history_of(name)
 
-  claim result or any other: Partner, tick: Int {
-    (old self).has(name, other, tick)
-      and (span.has(tick) or other != partner and span.is_near(tick, rest))
-  }
-
-  claim every other: Partner, tick: Int {
-    if result and (old self).has(name, other, tick) {
-      not span.has(tick)
-        and (other == partner or not span.is_near(tick, rest) or any own: Int {
-          (old self).has(name, partner, own) and tick - rest <= own <= tick + rest
-        })
-    }
+  claim if result { @has_added(old self, name, partner, span) } else { identical(self, old self) }
+  claim if result {
+    before.keeps_partners_apart(partner, span, rest)
+  } else {
+    before.has_obstacle(partner, span, rest)
   }
 
   @histories.get_or_insert(name, History.new()).add(partner, span, rest)
