@@ -45,8 +45,10 @@ fn TenureMap.rested_from(self, tick: Int) -> Time fails Refusal<Label, Owner, Ti
 type Ending<Label> =
   // `pair` only adds.
   | nothing
-  // A handover or a swap releases these labels at this tick, and they then rest.
-  | released(List<Label>, Int)
+  // A handover releases this label at this tick, and it then rests.
+  | released(Label, Int)
+  // A swap does the same to two labels.
+  | released_both(Label, Label, Int)
   // A correction withdraws the whole of this label's pairing that starts at this tick. It's as if
   // that had never been entered, so the label doesn't rest from it.
   | withdrawn(Label, Int)
@@ -55,8 +57,8 @@ type Ending<Label> =
 fn Ending.ends<Label: Equal>(self, label: Label, span: Span) -> Bool {
   match self {
     :nothing => false
-    :released(labels, tick) => span.has(tick) and labels.has(label)
-    :withdrawn(mistaken, first) => span.has(first) and label == mistaken
+    :released(ended, tick) | :withdrawn(ended, tick) => span.has(tick) and label == ended
+    :released_both(one, other, tick) => span.has(tick) and (label == one or label == other)
   }
 }
 
@@ -177,6 +179,8 @@ fn TenureMap.neighbors(
   }
 
   nearby = @labels.during(label, span.widened(@rest_ticks))
+  if nearby.is_empty() { return (none, none) }
+
   proof stints_stay_apart(self, label, nearby)
   before = nearby[..nearby.partition_point(stint => stint.span.last < span.first)]
   after = nearby[nearby.partition_point(stint => stint.span.first <= span.last)..]

@@ -126,13 +126,19 @@ fn History.vacancy_for(self, partner: Partner, span: Span, rest: Int) -> Int? {
     return none
   }
 
-  follows_too_soon = at > 0
-    and @stints[at - 1].partner != partner
-    and not @stints[at - 1].span.rests_before(span, rest)
-  ends_too_late = at < @stints.size
-    and @stints[at].partner != partner
-    and not span.rests_before(@stints[at].span, rest)
-  if follows_too_soon or ends_too_late { none } else { at }
+  if at > 0
+      and @stints[at - 1].partner != partner
+      and not @stints[at - 1].span.rests_before(span, rest) {
+    return none
+  }
+
+  if at < @stints.size
+      and @stints[at].partner != partner
+      and not span.rests_before(@stints[at].span, rest) {
+    return none
+  }
+
+  at
 }
 
 // Puts a stint at a position, or makes it part of those of the same partner that it touches there.

@@ -304,7 +304,7 @@ pub fn TenureMap.hand_over(edit self, label: Label, to: Owner, at: Time, end: Ti
   if tail.partner == to { fail :same_owner(to) }
   start = @rested_from(at.tick())
   span = span_until(start.tick(), end) else fail :empty_period
-  @check_room(label, to, span, ending: :released([label], at.tick()))
+  @check_room(label, to, span, ending: :released(label, at.tick()))
 
   @erase(label, tail.partner, tail.span)
   prove @accepts(label, to, span.first, span.last)
@@ -362,7 +362,7 @@ pub fn TenureMap.swap(edit self, one: Label, other: Label, at: Time) -> Time
   // The new pairings share no label or owner, so neither can be in the other's way.
   prove @pairs(one, tail.partner, at.tick()) and @pairs(other, other_tail.partner, at.tick())
   prove tail.partner != other_tail.partner
-  ending: Ending<Label> = :released([one, other], at.tick())
+  ending: Ending<Label> = :released_both(one, other, at.tick())
   @check_room(other, tail.partner, span, ending)
   @check_room(one, other_tail.partner, other_span, ending)
 

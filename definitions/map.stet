@@ -73,15 +73,15 @@ pub spec data Request<Label, Owner> {
 spec fn Ending.labels<Label>(self) -> List<Label> {
   match self {
     :nothing => []
-    :released(labels, _) => labels
-    :withdrawn(mistaken, _) => [mistaken]
+    :released(label, _) | :withdrawn(label, _) => [label]
+    :released_both(one, other, _) => [one, other]
   }
 }
 
 spec fn Ending.at<Label>(self) -> Int {
   match self {
     :nothing => Int.min_value()
-    :released(_, at) | :withdrawn(_, at) => at
+    :released(_, at) | :released_both(_, _, at) | :withdrawn(_, at) => at
   }
 }
 
@@ -112,7 +112,7 @@ spec fn TenureMap.can_overlook(self, ending: Ending<Label>, label: Label, span: 
   match ending {
     :nothing => true
     // They have time to rest.
-    :released(_, at) => at + @rest_ticks <= span.first
+    :released(_, at) | :released_both(_, _, at) => at + @rest_ticks <= span.first
     // None of it is left.
     :withdrawn(_, first) => first == span.first and every holder: Owner {
       not (@pairs(label, holder, first - 1) and @pairs(label, holder, first))
