@@ -38,7 +38,7 @@ fn TenureMap.check_held(self, label: Label, first: Int) -> Stint<Owner>
 // Returns the first time that a label can be reused, if it's released at a tick.
 fn TenureMap.rested_from(self, tick: Int) -> Time fails Refusal<Label, Owner, Time> {
   rested = tick.checked_add(@rest_ticks) else fail :out_of_time
-  time_with_tick<Time>(rested) else fail :out_of_time
+  checked_from_tick<Time>(rested) else fail :out_of_time
 }
 
 // The stored pairings that a change will end before it makes a new one.

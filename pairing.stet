@@ -1,7 +1,9 @@
-// What the map tells its users: pairings, retirements, and the reasons that it refuses a change.
+// The values that pass between the map and its users. First come pairings, retirements and the
+// reasons for a failure. Then come the conversions between users' times and the spans of ticks that
+// the map stores, and last the terms in which claims describe these values.
 
 import json { Json }
-import ./timeline { Timeline, time_with_tick }
+import ./timeline { Timeline, checked_from_tick }
 import ./span { Span }
 
 // The owner has the label from `start` up to, but not including, `end`. With no end, it's for good.
@@ -109,12 +111,17 @@ internal fn pairing_of<Label: Copy, Owner: Copy, Time: Timeline>(
   claim identical(result.label, label) and identical(result.owner, owner)
   claim result.start.tick() == span.first and last_tick(result.end) == span.last
 
-  end: Time? = if span.last == Int.max_value() { none } else { time_at<Time>(span.last + 1) }
-  Pairing { label, owner, start: time_at(span.first), end }
+  end: Time? = if span.last == Int.max_value() {
+    none
+  } else {
+    time_of_stored_tick<Time>(span.last + 1)
+  }
+
+  Pairing { label, owner, start: time_of_stored_tick(span.first), end }
 }
 
-fn time_at<Time: Timeline>(tick: Int) -> Time {
-  time_with_tick<Time>(tick) else panic("each stored start and end came from a time")
+fn time_of_stored_tick<Time: Timeline>(tick: Int) -> Time {
+  checked_from_tick<Time>(tick) else panic("each stored start and end came from a time")
 }
 
 pub spec fn last_tick<Time: Timeline>(end: Time?) -> Int {

@@ -155,7 +155,7 @@ fn TenureMap.first_free(self, owner: Owner, span: Span) -> Label fails Refusal<L
   prove @opens_at(start, owner, span.first, span.last)
 
   // There's no such time if every rest would run past the last one that there is.
-  fail :none_free(time_with_tick<Time>(start))
+  fail :none_free(checked_from_tick<Time>(start))
 }
 
 // Returns the first tick from which any stocked label is free for an owner through `last`.

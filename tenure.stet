@@ -13,7 +13,7 @@ pub module
 // the package may not be released. test/check_source.sh checks that.
 must only panic explicitly
 
-part stock, checks, edits, definitions/map, definitions/stock, proofs/tenure
+part stock, checks, edits, definitions/map, definitions/stock, proofs/lemmas
 
 import ./history { Stint, is_in_order }
 import ./pairing {
@@ -22,7 +22,7 @@ import ./pairing {
 }
 import ./side { Side }
 import ./span { Span }
-import ./timeline { Timeline, time_with_tick }
+import ./timeline { Timeline, checked_from_tick }
 
 pub type Pairing<Label, Owner, Time> = pairing.Pairing<Label, Owner, Time>
 pub type Retirement<Label, Time> = pairing.Retirement<Label, Time>

@@ -21,7 +21,7 @@ pub trait Timeline: Plain + Equal {
 
 // Returns the time that has a tick, if there is one. The answer is checked here, since a claim on
 // `from_tick` would stop the release of any program whose own Timeline is too hard to prove.
-internal fn time_with_tick<Time: Timeline>(tick: Int) -> Time? {
+internal fn checked_from_tick<Time: Timeline>(tick: Int) -> Time? {
   claim if result is some(found) { found.tick() == tick } else { Time.from_tick(tick) is none }
 
   found = try Time.from_tick(tick)

@@ -1,3 +1,5 @@
+// Facts that the map's own proofs use as steps. They promise nothing to its users.
+
 part of tenure
 
 // Joining groups repeats nothing, if no group is taken twice and each item says which one it's in.
