@@ -13,8 +13,8 @@ report=$(stet check -v tenure.stet 2>&1) || fail "$report"
 echo "$report" | grep "didn't try [0-9]* claims, which" || fail "A guard needs a claim: $report"
 
 # A user's release would have to prove each call of a function that has a `proved require`, with all
-# that leads up to it. Users don't build proved.stet.
-if grep -n '^ *proved require' *.stet | grep -v '^proved\.stet:'; then
+# that leads up to it. Users don't build laws/.
+if grep -n '^ *proved require' *.stet definitions/*.stet proofs/*.stet; then
   fail "Code that users build has a \`proved require\`."
 fi
 
