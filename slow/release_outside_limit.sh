@@ -18,5 +18,6 @@ program checked_label_mended | with_claim | release checked_label_mended 1
 program claimed_value | refuse "a gap in Stet"
 program claimed_value_mended | release claimed_value_mended 2
 
-# This one has always released anyway, and so it still has to.
+# These have always released anyway, and so they still have to.
 program claimed_correction | release claimed_correction
+program claimed_issue | release claimed_issue 10
