@@ -66,6 +66,7 @@ fn Ending.ends<Label: Equal>(self, label: Label, span: Span) -> Bool {
 // same change is about to end, so that all of its checks can come before any edit.
 fn TenureMap.check_room(self, label: Label, owner: Owner, span: Span, ending: Ending<Label>)
     fails Refusal<Label, Owner, Time> {
+  // Safeguard (test/check_source.sh): this is a condition of the claims, and no `proved require`.
   spec can_overlook = @can_overlook(ending, label, span)
   spec request = ending.request(label, owner, span)
 
@@ -181,6 +182,7 @@ fn TenureMap.neighbors(
   nearby = @labels.during(label, span.widened(@rest_ticks))
   if nearby.is_empty() { return (none, none) }
 
+  // Safeguard (slow/release_outside_limit.sh): this lemma is for users' types.
   proof stints_stay_apart(self, label, nearby)
   before = nearby[..nearby.partition_point(stint => stint.span.last < span.first)]
   after = nearby[nearby.partition_point(stint => stint.span.first <= span.last)..]

@@ -1,10 +1,15 @@
-// Builds the map, and edits its pairings and retirements.
+// Builds the map, makes every change to who has a label, and records every new retirement.
+//
+// Safeguard (test/release_with_claim.sh): each of these keeps the map's rules by itself, and
+// declines if it would break one. Their callers check first, and are proved never to be declined.
 
 part of tenure
 
-// If the map were built under `new`'s `require`, a user's release would have to prove that their
-// `ticks_in` ends. So it's built here, and the rest is tested again for the type's `where`.
-fn TenureMap.empty(rest: Time.Length) -> TenureMap<Label, Owner, Time>? {
+// Only labels rest. An owner may take a new one as they give up the old.
+const owner_rest = 0
+
+// Returns an empty map, or none if the rest is negative, which the type's `where` doesn't allow.
+fn TenureMap.checked_new(rest: Time.Length) -> TenureMap<Label, Owner, Time>? {
   rest_ticks = Time.ticks_in(rest)
   if rest_ticks < 0 { return none }
 
@@ -18,11 +23,7 @@ fn TenureMap.empty(rest: Time.Length) -> TenureMap<Label, Owner, Time>? {
   }
 }
 
-// Every change to who has a label, and every new retirement, goes through these three. A user's
-// release may have to prove the map's rules for their types, so each keeps the rules by itself, and
-// does nothing if it would break one. A `proved require` would bring its callers into that proof.
-// Those check first, and their claims show that nothing they ask for is left undone.
-
+// Gives a label to an owner for a span, on both sides of the map.
 fn TenureMap.record(edit self, label: Label, owner: Owner, span: Span) {
   claim if (old self).has_room(Request { label, owner, first: span.first, last: span.last }) {
     every any_label: Label, any_owner: Owner, tick: Int {
@@ -33,9 +34,14 @@ fn TenureMap.record(edit self, label: Label, owner: Owner, span: Span) {
   }
 
   if @is_retired(label, span.last) or not @owners.is_vacant(owner, span) { return }
-  if @labels.add(label, owner, span, @rest_ticks) { _ = @owners.add(owner, label, span, rest: 0) }
+  if not @labels.add(label, owner, span, @rest_ticks) { return }
+
+  // The owner is vacant and needs no rest, so this can't decline. If it could, the rule that both
+  // directions agree wouldn't be proved.
+  _ = @owners.add(owner, label, span, owner_rest)
 }
 
+// Takes a tail of a pairing away, on both sides of the map.
 fn TenureMap.erase(edit self, label: Label, owner: Owner, span: Span) {
   claim if (old self).labels.has_tail(label, owner, span) {
     every any_label: Label, any_owner: Owner, tick: Int {
@@ -45,9 +51,13 @@ fn TenureMap.erase(edit self, label: Label, owner: Owner, span: Span) {
     }
   }
 
-  if @labels.remove_tail(label, owner, span) { _ = @owners.remove_tail(owner, label, span) }
+  if not @labels.remove_tail(label, owner, span) { return }
+
+  // Both directions agreed, so the owner has the same tail, and this can't decline.
+  _ = @owners.remove_tail(owner, label, span)
 }
 
+// Retires a label that nobody has from a time on.
 fn TenureMap.record_retirement(edit self, label: Label, at: Time) {
   if @labels.is_vacant(label, Span { first: at.tick(), last: Int.max_value() }) {
     @retired[label] = at

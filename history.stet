@@ -27,8 +27,9 @@ internal spec fn History.has(self, partner: Partner, tick: Int) -> Bool {
   }
 }
 
-// Whether a partner's stint covers a span, and ends with it. This and Side's go over a range, since
-// a user's proof can't apply `every tick: Int` here if partners are tuples that hold an optional.
+// Whether a span is a tail: a partner's stint covers it, and ends with it.
+//
+// Safeguard (test/release_with_claim.sh): this goes over a range, and not `every tick: Int`.
 internal spec fn History.has_tail(self, partner: Partner, span: Span) -> Bool {
   (every tick in span.first..=span.last { @has(partner, tick) })
     and not @has(partner, span.last + 1)
@@ -93,6 +94,7 @@ fn History.locate(self, span: Span) -> (Int, Int) {
   claim every i, stint in @stints { (i < result.0) == (stint.span.last < span.first) }
   claim every i, stint in @stints { (i < result.1) == (stint.span.first <= span.last) }
 
+  // Safeguard (test/check_source.sh): counting on from `from` puts the two in order with no claim.
   from = @stints.partition_point(stint => stint.span.last < span.first)
   count = @stints[from..].partition_point(stint => stint.span.first <= span.last)
   (from, from + count)
@@ -100,6 +102,8 @@ fn History.locate(self, span: Span) -> (Int, Int) {
 
 // Fills a span, and joins it to any stint of the same partner that it touches. Returns false, and
 // changes nothing, if there's no room for it.
+//
+// Safeguard (test/release_with_claim.sh): this and `remove_tail` decline on behalf of edits.stet.
 internal fn History.add(edit self, partner: Partner, span: Span, rest: Int) -> Bool {
   claim if result { @has_added(old self, partner, span) } else { identical(self, old self) }
   claim if result {
@@ -167,8 +171,8 @@ fn insert_and_join<Partner: Equal + Copy + Owned>(
   }
 }
 
-// Removes the end of a stint, which may be all of it. Returns false, and changes nothing, if the
-// span isn't the end of one of this partner's.
+// Removes a tail, which may be all of its stint. Returns false, and changes nothing, if the span
+// isn't a tail of this partner's.
 internal fn History.remove_tail(edit self, partner: Partner, span: Span) -> Bool {
   claim result == (old self).has_tail(partner, span)
   claim every other: Partner, tick: Int {

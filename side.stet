@@ -12,6 +12,9 @@ internal spec fn Side.has(self, name: Name, partner: Partner, tick: Int) -> Bool
   @histories.get(name) is some(history) and history.has(partner, tick)
 }
 
+// The same as `History.has_tail`, for one name.
+//
+// Safeguard (test/release_with_claim.sh): this goes over a range, and not `every tick: Int`.
 internal spec fn Side.has_tail(self, name: Name, partner: Partner, span: Span) -> Bool {
   (every tick in span.first..=span.last { @has(name, partner, tick) })
     and not @has(name, partner, span.last + 1)
@@ -173,6 +176,8 @@ internal fn Side.tail_from(self, name: Name, first: Int) -> Stint<Partner>? {
   }
 
   stint = try @stint_at(name, first)
+
+  // Safeguard (test/check_source.sh): `with_first` is never none here, but it needs no guard.
   Stint { partner: stint.partner, span: try stint.span.with_first(first) }
 }
 

@@ -19,6 +19,7 @@ internal fn Span.rests_before(self, next: Span, rest: Int) -> Bool {
 
 // Whether another span starts on the very tick after this one ends.
 internal fn Span.runs_into(self, next: Span) -> Bool {
+  // Safeguard (test/check_source.sh): the first test shows that the sum fits.
   @last < next.first and @last + 1 == next.first
 }
 

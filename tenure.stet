@@ -6,11 +6,12 @@
 // This file has the map's rules and its public calls, but for those in stock.stet, which choose a
 // label from a stock. A change first asks checks.stet whether it's refused, and is then made by
 // edits.stet. The terms that the claims use are in definitions/.
+//
+// Before you change a proof, or anything that's marked "Safeguard", read "Safeguards" in AGENTS.md.
 
 pub module
 
-// Each guard has to be ruled out by the code around it, and not by a claim, or a program that uses
-// the package may not be released. test/check_source.sh checks that.
+// Safeguard (test/check_source.sh): each guard is ruled out by the code, and never by a claim.
 must only panic explicitly
 
 part stock, checks, edits, definitions/map, definitions/stock, proofs/lemmas
@@ -75,9 +76,9 @@ pub fn TenureMap.new(rest: Time.Length) -> TenureMap<Label, Owner, Time> {
   claim every label: Label, owner: Owner, tick: Int { not result.pairs(label, owner, tick) }
   claim result.stock().is_empty() and every label: Label { result.retired_at(label) is none }
 
-  map = TenureMap<Label, Owner, Time>.empty(rest)
-
-  // This step shows that the `require` has ruled the panic out.
+  // Safeguard (test/release_with_claim.sh): the map is built in `checked_new`, away from the
+  // `require`. It's the `require` that stops a negative rest, as the step shows.
+  map = TenureMap<Label, Owner, Time>.checked_new(rest)
   prove map is not none
   map else panic("the rest is negative")
 }
@@ -406,7 +407,7 @@ pub fn TenureMap.correct(edit self, label: Label, at: Time, to: Owner) -> Owner
   ending: Ending<Label> = :withdrawn(label, mistake.span.first)
   @check_room(label, to, mistake.span, ending)
 
-  // A user's claim about a correction needs these steps if their labels are single bytes.
+  // Safeguard (slow/release_outside_limit.sh): this step and the next are for users' types.
   prove @has_room(ending.request(label, to, mistake.span))
   prove @labels.has_tail(label, mistake.partner, mistake.span)
   @erase(label, mistake.partner, mistake.span)

@@ -19,8 +19,9 @@ pub trait Timeline: Plain + Equal {
   ticks_in(length: Self.Length) -> Int uses nothing
 }
 
-// Returns the time that has a tick, if there is one. The answer is checked here, since a claim on
-// `from_tick` would stop the release of any program whose own Timeline is too hard to prove.
+// Returns the time that has a tick, if there is one.
+//
+// Safeguard (test/release_without_claim.sh): this checks the answer, so `from_tick` needs no claim.
 internal fn checked_from_tick<Time: Timeline>(tick: Int) -> Time? {
   claim if result is some(found) { found.tick() == tick } else { Time.from_tick(tick) is none }
 

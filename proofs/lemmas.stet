@@ -1,4 +1,5 @@
 // Facts that the map's own proofs use as steps. They promise nothing to its users.
+// Before you change one, read "Safeguards" in AGENTS.md.
 
 part of tenure
 
@@ -55,8 +56,7 @@ proof fn owners_stay_apart<Label: Key + Copy + Owned, Owner: Key + Copy + Owned,
     owner == other or later - tick > map.rest_ticks
   }
 
-  // Our own proofs pass without this step or this lemma, but a user's claim about an issue doesn't
-  // if their labels are single bytes.
+  // Safeguard (slow/release_outside_limit.sh): this step is for users' types, as is the lemma.
   prove every first: Int, last: Int, any_label: Label, one: Owner, next: Owner {
     if map.labels.has(any_label, one, first)
         and map.labels.has(any_label, next, last)
