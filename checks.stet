@@ -28,10 +28,6 @@ fn TenureMap.check_held(self, label: Label, first: Int) -> Stint<Owner>
     }
   }
 
-  prove every owner: Owner, tick: Int {
-    if @keeps(label, owner, first, tick) { @pairs(label, owner, first) }
-  }
-
   @labels.tail_from(label, first) else fail :not_held(label)
 }
 

@@ -76,9 +76,10 @@ pub fn TenureMap.new(rest: Time.Length) -> TenureMap<Label, Owner, Time> {
   claim every label: Label, owner: Owner, tick: Int { not result.pairs(label, owner, tick) }
   claim result.stock().is_empty() and every label: Label { result.retired_at(label) is none }
 
-  // Safeguard (test/release_with_claim.sh): the map is built in `checked_new`, away from the
-  // `require`. It's the `require` that stops a negative rest, as the step shows.
+  // Safeguard (test/release_with_claim.sh): the map is built away from the `require`.
   map = TenureMap<Label, Owner, Time>.checked_new(rest)
+
+  // It's the `require` that stops a negative rest. This step shows that the panic is never reached.
   prove map is not none
   map else panic("the rest is negative")
 }
