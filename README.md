@@ -1,7 +1,7 @@
 # tenure
-Badge numbers, phone extensions and radio tags get handed on, so an old record's label means nothing without its date. This Stet package is a two-way map whose pairings hold for periods, and which is one-to-one at every moment.
+Badge numbers, phone extensions and radio tags get handed on, so an old record's label means nothing without its date. This Stet package remembers who had each label, and when. You can ask who had a badge on a given day, or who it could have meant if you only know the month. It refuses any change that would give a label two owners at once, or an owner two labels.
 
-Add it to your program with `stet add PATH/TO/tenure local/tenure`.
+Add it to your program with `stet add PATH/TO/tenure local/tenure`. This program then runs as it stands, and prints what its comments show.
 
 ```stet
 import local/tenure { TenureMap }
@@ -34,37 +34,56 @@ fn main() {
 ```
 demo/main.stet is a longer example. To build it, run `stet build demo/main.stet -o tmp/demo`.
 
-## Calls
-A pairing includes its start and not its end. With no end, it goes on for good.
+## Everyday use
+A **pairing** says that an owner has a label for a period. The period includes its start and not its end, and with no end it goes on for good. A map also has a **rest**, which is how long a label has to be unused before it goes to a different owner. A label that goes back to the owner who last had it needn't rest.
 
+Labels and owners can be of any type that could be a Map's key. Times can be `Date`s, with the rest in days, or `Moment`s, with a Duration such as `90m`, or `Int`s. You can also bring [your own kind of time](#your-own-kind-of-time). If your program has claims, read [the one limit on releasing](#the-one-limit-on-releasing) too.
+
+### Recording who has a label
 | Call | What it does |
 |-|-|
-| `new(rest)` | Makes an empty map. A label has to be unused for `rest` before it goes to a different owner. That may be zero, and a negative one panics. |
+| `new(rest)` | Makes an empty map, whose rest never changes. The rest may be zero, and a negative one panics. |
 | `pair(label, owner, start, end)` | Stores a pairing. `end` is optional. History can be entered in any order, and touching periods of the same pair become one. |
 | `release(label, at)` | Ends the pairing that the label has at that time. To withdraw a mistaken pairing, release it at its start. If it was joined to a later period of the same pair, **that goes too**, so `pair` that one again. |
 | `hand_over(label, to, at, end)` | Releases the label, and pairs it with a new owner **once it has rested**. `end` is optional. Returns the new start. |
 | `swap(one, other, at)` | Releases two labels, and gives each to the other's owner **once they have rested**. Each owner keeps the end that they had. Returns the new start. |
-| `correct(label, at, to)` | Puts **the whole** of the pairing that the label has at that time under another owner, with the same dates. Returns the owner that it was under. See below for when it's refused. |
-| `retire(label, at)` | Takes any label out of use from that time, and ends the pairing that it has then, as a release does. It's refused as `:label_taken` if the label has a later one. Retiring again keeps the earlier time. Earlier history can still be entered. |
-| `reinstate(label)` | Lifts the label's retirement, if it has one. It brings back no pairing. |
-| `retired_at(label)` | Returns the time of the label's retirement, or none. |
+| `correct(label, at, to)` | Puts **the whole** of the pairing that the label has at that time under another owner, with the same dates. Returns the owner that it was under. See [Correcting an owner](#correcting-an-owner). |
+
+### Looking things up
+| Call | What it does |
+|-|-|
+| `owner_at(label, time)`, `label_at(owner, time)` | Looks up either side, or returns none. |
+| `possible_owners(label, earliest, latest)` | Lists everyone who had the label in a span. It includes **both** bounds, and either may be `none`. Fails with `BackwardSpan` if they're reversed. |
+| `possible_labels(owner, earliest, latest)` | Lists every label that the owner had in a span, in the same way. |
+| `label_history(label)`, `owner_history(owner)` | Lists each `Pairing { label, owner, start, end }`, oldest first. |
+| `pairings()` | Lists all of the map's pairings, oldest first. |
+| `rest` | Holds the rest period. It's a field that you can read. |
+
+### Issuing labels from a stock
+If you tell the map which labels you have, it can choose one for you.
+
+| Call | What it does |
+|-|-|
 | `add_to_stock(label)`, `stock()` | Adds a label to the end of the stock, unless it's there already, or lists the stock. Labels outside it can still be paired by hand. |
 | `free_labels(owner, start, end)` | Lists the stocked labels that `pair` would accept, in the order below. `end` is optional. It's refused if the period is empty, or as `:owner_taken` if the owner has a label during it. |
 | `issue(owner, start, end)` | Pairs the owner with the first free label, and returns it. It's refused as the list is, or as `:none_free`. |
-| `replace(label, at)` | Retires a lost label, and issues its owner another from that very time to the end that they had. Returns the new label. It's refused as `:not_held`, or else as the retiring or the issue would be, and then **the label isn't retired**. See "Stopping a lost label" below. |
-| `owner_at(label, time)`, `label_at(owner, time)` | Looks up either side, or returns none. |
-| `possible_owners(label, earliest, latest)` | Lists everyone who had the label in a span. It includes **both** bounds, and either may be `none`. Fails with `BackwardSpan` if they're reversed. |
-| `possible_labels(owner, earliest, latest)` | The same, from the other side. |
-| `label_history(label)`, `owner_history(owner)` | Lists each `Pairing { label, owner, start, end }`, oldest first. |
-| `pairings()` | Lists them all, oldest first. |
-| `rest`, `retirements()` | The rest period, which is a field that you can read, and each `Retirement { label, at }`. |
+| `replace(label, at)` | Retires a lost label, and issues its owner another from that very time to the end that they had. Returns the new label. It's refused as `:not_held`, or else as the retiring or the issue would be, and then **the label isn't retired**. See [Stopping a lost label](#stopping-a-lost-label). |
 
-Free labels are ordered by each one's last pairing before the start, and ties go by the stock's order.
-1. Those where it was this owner's, latest end first, so a returning owner gets their own back.
-2. Those with no such pairing.
-3. The others, earliest end first, so old records are least likely to be misread.
+The free labels are ordered by each one's last pairing before the start, and ties go by the stock's order.
+1. First come those that this owner had last, latest end first, so a returning owner gets their own back.
+2. Next come those with no such pairing.
+3. Last come the others, earliest end first, so old records are least likely to be misread.
 
-A change that's refused changes nothing, and fails with a `Refusal`. Print it for a message, or match on it. The first four cases hold the pairing that's in the way, which `obstacle()` also returns.
+### Retiring a label
+| Call | What it does |
+|-|-|
+| `retire(label, at)` | Takes any label out of use from that time, and ends the pairing that it has then, as a release does. It's refused as `:label_taken` if the label has a later one. Retiring again keeps the earlier time. Earlier history can still be entered. |
+| `reinstate(label)` | Lifts the label's retirement, if it has one. It brings back no pairing. |
+| `retired_at(label)` | Returns the time of the label's retirement, or none. |
+| `retirements()` | Lists each `Retirement { label, at }`. |
+
+### When a change is refused
+A change that's refused changes nothing, and fails with a `Refusal`. Print it for a message, or match on it. The first four cases hold the pairing that's in the way, which `obstacle()` also returns. If several things are in the way, NOTES.md says which one is named.
 
 | Refusal | Why |
 |-|-|
@@ -78,30 +97,6 @@ A change that's refused changes nothing, and fails with a `Refusal`. Print it fo
 | `:same_owner(owner)` | A handover or a correction is to the label's own owner, or a swap is of a label with itself. |
 | `:out_of_time` | The rest would run past the last time that there is, such as the year 9999. |
 | `:none_free(start)` | No stocked label is free. `start` is the earliest later one at which an issue with the same owner and end would succeed, or none if there's no such start. |
-
-## Stopping a lost label
-If `replace` is refused as `:none_free` or `:not_held`, `retire` will stop the label, **as long as it has no later pairing**. Its owner, if it has one, is left without a label.
-
-If it has a later pairing, `retire` is refused as `:label_taken`, and `replace` is refused too. Say that Ann has 1 from 0 to 20 and loses it at 10, and Bob is booked for it from 100 to 120.
-1. Note each pairing in `label_history(1)` that starts after the loss, and withdraw it by releasing it at its start: `release(1, at: 100)`.
-2. Replace the label: `replace(1, at: 10)`. If that's refused, `retire(1, at: 10)` will now do.
-3. Give each withdrawn booking another label, with the same dates: `issue("Bob", 100, 120)`. If none is free, add one to the stock and issue again, since Bob has no booking until then.
-
-## Correcting an owner
-`badges.correct(41, at: day("2026-02-01"), to: "Anne")` mends a pairing that was entered under the wrong person or a misspelled name. Any time within the pairing will do, and the label may be unstocked or retired since.
-- It's refused as `:not_held`, as `:same_owner`, or as `:owner_taken` if the right owner has another label at any time in the pairing.
-- The mistaken owner's other pairings stay theirs. If one is of the same label and less than a rest period away, the correction is refused as `:too_soon_after` or `:too_close_before`. If both are mistaken, withdraw one, correct the other, and `pair` the first again.
-- Periods that have been joined are one pairing, and are corrected together. With no rest, a corrected pairing joins any that it touches of the same pair, so **correcting it back would take those too**.
-
-### Two labels that were entered the wrong way round
-Say that Ann was entered with 1 and Bob with 2, both from 0 to 20, but Bob really had 1 and Ann had 2. One call corrects one pairing, so each correction is refused as `:owner_taken`.
-1. Note the dates of both pairings, from `label_history`.
-2. Withdraw both, by releasing each at its start: `release(1, at: 0)` and `release(2, at: 0)`.
-3. Pair each label with its right owner, for the same dates: `pair(1, "Bob", 0, 20)` and `pair(2, "Ann", 0, 20)`.
-
-Some other pairing may be in the way of step 3. So take the steps on a copy of the map, and keep that only if none is refused.
-
-**A swap won't do.** It records that the labels really changed hands, so they rest first. With a rest of 7, `swap(1, 2, at: 0)` is accepted, and leaves both owners with no label from 0 to 7, which never happened.
 
 ## Saving a map
 A map is its rest, its stock, its retirements and its pairings. Save all four, and the map that you load gives the same answers.
@@ -145,19 +140,34 @@ fn load(text: Str) -> Badges {
 - However the file was edited, `load` returns a map or fails with a `json.Error` or a `Refusal`, which you can catch. Keep its test of the rest, since `new` panics on a negative one.
 - Read with `json.decode_strict` if people edit the file, or a misspelled `end` means for good.
 - With Moments the rest is a Duration, which has no JSON. Save `badges.rest.micros()`, and load `saved.rest * 1us` after the same test.
-- A list of pairings that was saved by itself still loads. Decode it as before, and `pair` each in a new map with the rest that you kept. If that's in a file too, test it as `load` does.
+- A list of pairings that was saved by itself loads too. Decode it as a `List` of `Pairing`s, and `pair` each in a new map with the rest that you kept. If that's in a file too, test it as `load` does.
 
-## Types and costs
-Labels and owners can be of any type that could be a Map's key. Times can be `Date`s, with the rest in days, `Moment`s, with a Duration such as `90m`, or `Int`s. For a kind of your own, implement `Timeline`, **with no gaps in its ticks**, as the next section shows. If your program has claims, read "The one limit on releasing" there too, whatever its kind of time.
+## Stopping a lost label
+If `replace` is refused as `:none_free` or `:not_held`, `retire` will stop the label, **as long as it has no later pairing**. Its owner, if it has one, is left without a label.
 
-A lookup is a hash lookup and a binary search of one history. A million handovers, with lookups of each, took about half a second and 200 MB with Ints. Entering a pairing moves the later ones of its label and its owner, so load very long histories oldest first, as `pairings()` gives them. In reverse the time is quadratic: 100,000 pairings of a single label took 3.5 seconds, and 400,000 took 80.
+If it has a later pairing, `retire` is refused as `:label_taken`, and `replace` is refused too. Say that Ann has 1 from 0 to 20 and loses it at 10, and Bob is booked for it from 100 to 120.
+1. Note each pairing in `label_history(1)` that starts after the loss, and withdraw it by releasing it at its start: `release(1, at: 100)`.
+2. Replace the label: `replace(1, at: 10)`. If that's refused, `retire(1, at: 10)` will now do.
+3. Give each withdrawn booking another label, with the same dates: `issue("Bob", 100, 120)`. If none is free, add one to the stock and issue again, since Bob has no booking until then.
 
-A correction moves the later pairings of its label and both owners in the same way. For the oldest of one label's million pairings that took about 4 ms, and for the newest about 0.01 ms.
+## Correcting an owner
+`badges.correct(41, at: day("2026-02-01"), to: "Anne")` mends a pairing that was entered under the wrong person or a misspelled name. Any time within the pairing will do, and the label may be unstocked or retired since.
+- It's refused as `:not_held`, as `:same_owner`, or as `:owner_taken` if the right owner has another label at any time in the pairing.
+- The mistaken owner's other pairings stay theirs. If one is of the same label and less than a rest period away, the correction is refused as `:too_soon_after` or `:too_close_before`. If both are mistaken, withdraw one, correct the other, and `pair` the first again.
+- Periods that have been joined are one pairing, and are corrected together. With no rest, a corrected pairing joins any that it touches of the same pair, so **correcting it back would take those too**.
 
-`free_labels`, `issue` and `replace` search each stocked label's history in the same way, and sort the free ones. With 10,000 labels and two million pairings, each took about 2 ms, even when it was refused.
+### Two labels that were entered the wrong way round
+Say that Ann was entered with 1 and Bob with 2, both from 0 to 20, but Bob really had 1 and Ann had 2. One call corrects one pairing, so each correction is refused as `:owner_taken`.
+1. Note the dates of both pairings, from `label_history`.
+2. Withdraw both, by releasing each at its start: `release(1, at: 0)` and `release(2, at: 0)`.
+3. Pair each label with its right owner, for the same dates: `pair(1, "Bob", 0, 20)` and `pair(2, "Ann", 0, 20)`.
+
+Some other pairing may be in the way of step 3. So take the steps on a copy of the map, and keep that only if none is refused.
+
+**A swap won't do.** It records that the labels really changed hands, so they rest first. With a rest of 7, `swap(1, 2, at: 0)` is accepted, and leaves both owners with no label from 0 to 7, which never happened.
 
 ## Your own kind of time
-The map counts time in whole steps, called ticks: days for Dates, and microseconds for Moments. Your `Timeline` gives each time its tick, and **ticks must have no gaps**: the next time always has the next tick.
+The map counts time in whole steps, called ticks: days for Dates, and microseconds for Moments. To use another kind of time, implement `Timeline`. It gives each time its tick, and **ticks must have no gaps**: the next time always has the next tick.
 
 Nothing warns you if they have. Skipped ticks count toward a rest, so it's too short, and the map takes a rest that ends on one for the end of time. An issue then says that no label is free even with a later start, and a handover or a swap is refused as `:out_of_time`, though neither is true. The proofs depend on this rule.
 
@@ -188,8 +198,12 @@ fn main() {
 }
 ```
 
-### The one limit on releasing
-A program with no claims releases, whatever its types. One with any claim proves the map's main rules again for its own types, which takes some ten seconds for each kind of map. Its `Timeline` may overflow, panic, loop or recurse, and its labels and owners may be recursive. But **keep your own rules away from the map**:
+If your program has claims, [the one limit on releasing](#the-one-limit-on-releasing) applies, as it does with any kind of time.
+
+## The one limit on releasing
+A program with no claims releases, whatever its types. The limit is on programs that have claims, and it applies to every kind of time, including Dates, Moments and Ints.
+
+A program with any claim proves the map's main rules again for its own types, which takes some ten seconds for each kind of map. Its `Timeline` may overflow, panic, loop or recurse, and its labels and owners may be recursive. But **keep your own rules away from the map**:
 - No `where` or claim in a label's or an owner's type, or in a part of one, does more than compare values and sizes. So `100 <= it <= 999` is fine, and a call, an `every` or an `any` isn't.
 - No code that calls the map, itself or through other functions, has anything to prove. So it has no claim or proof step, calls nothing with a `proved require`, and doesn't itself build or change a value whose type has a claim.
 
@@ -200,7 +214,17 @@ Many programs outside this limit release anyway. One that doesn't still builds a
 | "it depends on `Code`, which isn't proved", where `Code` is your type | Give the map the plain type, such as `Text` in place of `Text where is_valid(it)`. The rest of your program can keep the checked one. |
 | "its proof doesn't get past `Hour.tick`", or that a search got stuck or reached its limit | Move the claim, or the building of the value, to a function that doesn't call the map, and pass it the map's answers. If the claim is about the map itself, give the map Int labels, Int or Text owners and Int times, such as `time.tick()`, which are types that its own proofs cover. |
 
+## Costs
+These figures were measured by hand, and they vary a good deal from one machine or run to another. Take them as a rough guide.
+
+- **A lookup** is a hash lookup and a binary search of one history. A million handovers, with lookups of each, took about half a second and 200 MB with Ints.
+- **A search** by `possible_owners` or `possible_labels` reads every pairing in its span. Over a million pairings of one label, that took 8 to 27 ms.
+- **Entering a pairing** moves the later ones of its label and its owner, so load very long histories oldest first, as `pairings()` gives them. In reverse the time is quadratic: 100,000 pairings of a single label took 3.5 seconds, and 400,000 took 80.
+- **A correction** moves the later pairings of its label and both owners in the same way. For the oldest of one label's million pairings that took about 4 ms, and for the newest about 0.01 ms. So correcting a long history oldest first is quadratic. For 100,000 pairings of one label, it took 16 seconds.
+- **An issue** searches each stocked label's history, and sorts the free labels, as `free_labels` and `replace` do. With 10,000 labels and two million pairings, each call took 2 to 21 ms, even when it was refused. So issuing a whole stock is quadratic. For 10,000 labels, it took 2 to 3 seconds.
+
 ## What's proved
+Stet's prover shows that these hold for every input, within the limits at the end of this section.
 - A label never has two owners at once, an owner never has two labels, and the two lookups always agree.
 - Two different owners of a label are always at least the rest period apart.
 - Nobody has a label at or after its retirement.
@@ -226,18 +250,21 @@ Many programs outside this limit release anyway. One that doesn't still builds a
 - They're about calls that return, and say nothing of time or memory.
 
 ## What's only tested
-- The exact words of each `Refusal` and of `BackwardSpan`.
-- The exact JSON that a map is saved as, and that `load` reads back the text that `save` wrote.
-- That no edited text stops `load`. Its own guards are proved (test/release_readme.sh), but the JSON reader is only tried on edited files.
-- The steps for stopping a lost label and for mending two that were entered the wrong way round (tests/mending.tests).
-- The order of possible owners and labels.
-- Which reason a handover or a swap gives when it has several, and one of them is `:not_held`, `:same_owner`, `:out_of_time` or `:empty_period`.
+- Tests check the exact words of each `Refusal` and of `BackwardSpan`.
+- They check the exact JSON that a map is saved as, and that `load` reads back the text that `save` wrote.
+- They check that no edited text stops `load`. Its own guards are proved (test/release_readme.sh), but the JSON reader is only tried on edited files.
+- They follow the steps for stopping a lost label, and for mending two that were entered the wrong way round (tests/mending.tests).
+- They check the order of possible owners and labels.
+- They check which reason a handover or a swap gives when it has several, and one of them is `:not_held`, `:same_owner`, `:out_of_time` or `:empty_period`.
 - The changes, their refusals and the lookups are also compared with a day-by-day model (tests/model.tests), and the answers for a million pairings are checked in a built program (test/large.stet).
-- That long histories of many shapes are entered oldest first, and loaded again, in at most 15 times as long as an ordinary one takes (test/growth.stet).
-- That with two million pairings, listing, issuing and replacing take under 50 ms from 10,000 labels, and under 0.2 ms from 20 (test/issuing.stet). The figures above were measured by hand.
-- That a separate program which adds the package can be released within the limit above, and then prints what its ordinary build does. The scripts named release in test/ and slow/ try some sixty programs, and the two changes for one that's outside the limit.
+- Long histories of many shapes have to be entered oldest first, and loaded again, in at most 15 times as long as an ordinary one takes (test/growth.stet).
+- With two million pairings, listing, issuing and replacing have to take under 50 ms from 10,000 labels, and under 0.2 ms from 20 (test/issuing.stet).
+- Separate programs that add the package are released, and have to print what their ordinary builds do. The scripts named release in test/ and slow/ try some sixty, including this page's examples and the two changes for a program that's outside the limit.
 
 ## What's checked at run time
-The map panics in two cases:
-- `new` is given a negative rest. The `load` above fails before it would pass one.
-- A faulty `Timeline` of your own can't turn a stored tick back into a time, or turns a tick into a time that has another. That's checked for each time that the map works out.
+The map panics in two cases.
+- It panics if `new` is given a negative rest. The `load` above fails before it would pass one.
+- It panics if a faulty `Timeline` of your own can't turn a stored tick back into a time, or turns a tick into a time that has another. That's checked for each time that the map works out.
+
+## Changing the package
+AGENTS.md says where the code and the tests are, and what to read before you change a proof. NOTES.md has the rules that must always hold, and a few finer ones that this page leaves out.
